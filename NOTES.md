@@ -1,0 +1,14 @@
+# Notes
+
+## Open questions
+- Can a link be one-way? SPEC.md speaks of neighbors, and gathering runs each call backward, so every link works both ways.
+- Is a node that no starting node can reach an error? SPEC.md promises the item only to reachable nodes, so it isn't. The plan lists such nodes.
+- Must a tree with several starting nodes get the fewest rounds too? SPEC.md promises that only for one. With several, each round is a matching that favors the longest branches, as on any other graph.
+
+## Rules that must always hold
+1. No node sends before it has received, and it sends only to a neighbor.
+2. No node takes part in two calls in one round.
+3. Every reachable node that lacks the item receives it exactly once, and no other node receives it.
+4. On a tree with one starting node, no schedule uses fewer rounds.
+5. No schedule, however clever, finishes in fewer rounds than the lower bound.
+6. Gathering loses no result: a node reports once, after all those that report to it, and every result ends at a starting node.
