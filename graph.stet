@@ -1,0 +1,36 @@
+// The graph that an item spreads over.
+
+// A link or a list of starting nodes names a node that the graph doesn't have.
+pub data NoSuchNode { node: Int, node_count: Size }
+
+NoSuchNode is Shown {
+  fn text(self) -> Text {
+    "there's no node {@node} in a graph of {@node_count.with_noun("node", "nodes")}, numbered from 0"
+  }
+}
+
+// Nodes are numbered from 0, and every link works both ways.
+pub type Graph { pub readonly neighbors: List<List<Int>> }
+
+// A link may be given more than once, in either direction. One from a node to itself is no use to
+// a schedule, and is left out.
+pub fn Graph.new(node_count: Size, links: [(Int, Int)]) -> Graph fails NoSuchNode {
+  var neighbors = List.filled(node_count, List<Int>())
+  for (a, b) in links {
+    if not 0 <= a < node_count { fail NoSuchNode { node: a, node_count } }
+    if not 0 <= b < node_count { fail NoSuchNode { node: b, node_count } }
+    if a != b {
+      neighbors[a].push(b)
+      neighbors[b].push(a)
+    }
+  }
+
+  Graph { neighbors }
+}
+
+pub fn Graph.node_count(self) -> Size { @neighbors.size }
+
+pub fn Graph.has_node(self, node: Int) -> Bool { 0 <= node < @neighbors.size }
+
+// Takes time in proportion to the number of links that `a` has.
+pub fn Graph.has_link(self, a: Int, b: Int) -> Bool { @has_node(a) and @neighbors[a].has(b) }

@@ -1,0 +1,16 @@
+test "a link works both ways" {
+  graph = Graph.new(3, [(0, 1)])
+  expect graph.has_link(0, 1) and graph.has_link(1, 0)
+  expect not graph.has_link(0, 2) and not graph.has_link(3, 0) and not graph.has_link(0, -1)
+}
+
+test "a node isn't its own neighbor" { expect not Graph.new(1, [(0, 0)]).has_link(0, 0) }
+
+test "a link to a node that isn't there is refused" {
+  expect Graph.new(3, [(0, 1), (1, 3)]) fails NoSuchNode { node: 3, node_count: 3 }
+  expect Graph.new(3, [(-1, 0)]) fails NoSuchNode { node: -1, node_count: 3 }
+  expect Graph.new(0, [(0, 0)]) fails NoSuchNode { node: 0, node_count: 0 }
+}
+
+expect "{NoSuchNode { node: 3, node_count: 3 }}"
+  == "there's no node 3 in a graph of 3 nodes, numbered from 0"
