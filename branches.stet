@@ -1,0 +1,37 @@
+// Measures what lies beyond each node of the forest. A node's branch is that node and all that
+// descend from it.
+
+import ./forest { Forest }
+import ./graph { Graph }
+
+// Each list has an item for every node of the graph.
+pub type Branches {
+  // The node's children, beginning with the one whose branch needs longest.
+  pub readonly longest_first: List<List<Int>>,
+  // The rounds that the branch needs once the node has the item, using only the forest's links.
+  pub readonly need: List<Int>,
+  // Whether the branch is a tree that has no start, and no way in but from the node's parent.
+  pub readonly hangs: List<Bool>,
+}
+
+pub fn Branches.measure(graph: Graph, forest: Forest) -> Branches {
+  var longest_first = List.filled(graph.node_count(), List<Int>())
+  var need = List.filled(graph.node_count(), 0)
+  var hangs = List.filled(graph.node_count(), false)
+  for node in reverse forest.order {
+    longest_first[node] = forest.children[node].sorted_by(child => -need[child])
+    need[node] = rounds_to_serve(longest_first[node], need)
+    hangs[node] = not forest.is_start(node) and graph.neighbors[node].all(neighbor => {
+      neighbor == forest.parent[node] or (forest.parent[neighbor] == node and hangs[neighbor])
+    })
+  }
+
+  Branches { longest_first, need, hangs }
+}
+
+// The rounds until the last branch is finished, when a node calls these children in turn.
+pub fn rounds_to_serve(children: [Int], need: [Int]) -> Int {
+  var rounds = 0
+  for turn, child in children { rounds = max(rounds, turn + 1 + need[child]) }
+  rounds
+}
