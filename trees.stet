@@ -1,0 +1,31 @@
+// Schedules a tree in the fewest rounds, by serving the branch that needs longest first.
+
+import ./branches { Branches }
+import ./forest { Forest }
+import ./schedule { Call }
+
+// Whether all that can be reached is trees that hang from the starts, so that no node has a choice
+// of whom to hear from.
+pub fn are_all_trees(forest: Forest, branches: Branches) -> Bool {
+  forest.order.all(node => forest.is_start(node) or branches.hangs[node])
+}
+
+// As soon as a node has the item, it calls one child in each round.
+pub fn serve_longest_first(forest: Forest, branches: Branches) -> List<List<Call>> {
+  var round_count = 0
+  for node in forest.order {
+    if forest.is_start(node) { round_count = max(round_count, branches.need[node]) }
+  }
+
+  var rounds = List.filled(round_count, List<Call>())
+  var first_free_round = List.filled(forest.depth.size, 0)
+  for node in forest.order {
+    for turn, child in branches.longest_first[node] {
+      round = first_free_round[node] + turn
+      rounds[round].push(Call { from: node, to: child })
+      first_free_round[child] = round + 1
+    }
+  }
+
+  rounds
+}

@@ -1,0 +1,40 @@
+import ./graph { Graph }
+import ./model
+import ./schedule { is_broadcast }
+
+fn expect_fewest_rounds(links: [(Int, Int)], start: Int) {
+  graph = Graph.new(links.size + 1, links)
+  forest = Forest.grow(graph, [start])
+  branches = Branches.measure(graph, forest)
+  expect are_all_trees(forest, branches)
+
+  rounds = serve_longest_first(forest, branches)
+  expect is_broadcast(graph, [start], rounds)
+  expect rounds.size == model.fewest_rounds(links, [start])
+}
+
+test "every tree of up to 7 nodes gets the fewest rounds" {
+  var links = List<(Int, Int)>()
+  for node in 1..each(1..=7) { links.push((each(0..node), node)) }
+  expect_fewest_rounds(links, 0)
+}
+
+test "a larger tree gets the fewest rounds from any start" (picks: [u8; 10], start: u8) {
+  links = List.filled_by(picks.size, i => (i + 1, Int(picks[i]) % (i + 1)))
+  expect_fewest_rounds(links, Int(start) % (picks.size + 1))
+}
+
+fn counts_as_trees(links: [(Int, Int)], starts: [Int]) -> Bool {
+  graph = Graph.new(5, links)
+  forest = Forest.grow(graph, starts)
+  are_all_trees(forest, Branches.measure(graph, forest))
+}
+
+test "repeated links, loops and cycles out of reach don't spoil a tree" {
+  expect counts_as_trees([(0, 1), (1, 0), (1, 1), (2, 3), (3, 4), (4, 2)], [0])
+}
+
+test "a cycle, or a start on each side, gives a node a choice" {
+  expect not counts_as_trees([(0, 1), (1, 2), (2, 0)], [0])
+  expect not counts_as_trees([(0, 1), (1, 2)], [0, 2])
+}
