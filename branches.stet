@@ -35,3 +35,14 @@ pub fn rounds_to_serve(children: [Int], need: [Int]) -> Int {
   for turn, child in children { rounds = max(rounds, turn + 1 + need[child]) }
   rounds
 }
+
+// The reachable nodes, beginning with those that have most beyond them: first by the rounds that
+// their branches need, and then by the nodes that they hold.
+pub fn Branches.by_urgency(self, forest: Forest) -> List<Int> {
+  var sizes = List.filled(@need.size, 0)
+  for node in reverse forest.order {
+    sizes[node] = 1 + forest.children[node].sum(child => sizes[child])
+  }
+
+  forest.order.sorted_by(node => (-@need[node], -sizes[node]))
+}

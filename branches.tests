@@ -21,3 +21,10 @@ test "only a tree with one way in hangs" {
   expect measured(6, links, [1]).hangs == [true, false, false, false, true, true]
   expect measured(6, links, [1, 5]).hangs == [true, false, false, false, false, false]
 }
+
+test "of two branches that need as long, the larger is more urgent" {
+  // Node 1 leads a path of two more, and 2 has a leaf as well.
+  graph = Graph.new(8, [(0, 1), (0, 2), (1, 3), (3, 4), (2, 5), (5, 6), (2, 7)])
+  forest = Forest.grow(graph, [0])
+  expect Branches.measure(graph, forest).by_urgency(forest)[..3] == [0, 2, 1]
+}

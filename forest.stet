@@ -45,3 +45,12 @@ pub fn Forest.grow(graph: Graph, starts: [Int]) -> Forest {
 pub fn Forest.reaches(self, node: Int) -> Bool { @depth[node] >= 0 }
 
 pub fn Forest.is_start(self, node: Int) -> Bool { @depth[node] == 0 }
+
+pub fn Forest.unreached(self) -> List<Int> {
+  var nodes = List<Int>()
+  for node in 0..@depth.size {
+    if not @reaches(node) { nodes.push(node) }
+  }
+
+  nodes
+}

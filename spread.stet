@@ -2,7 +2,41 @@
 
 pub module
 
+import ./branches { Branches }
+import ./forest { Forest }
 import ./graph as graphs
+import ./matching
+import ./schedule
+import ./trees
 
 pub type Graph = graphs.Graph
 pub type NoSuchNode = graphs.NoSuchNode
+pub type Call = schedule.Call
+
+pub data Plan {
+  // The calls that spread the item, by round. Those in one round happen at the same time.
+  broadcast: List<List<Call>>,
+  // The nodes that no starting node can reach, in order. They're in no call.
+  unreached: List<Int>,
+}
+
+// Plans how to spread an item from `starts`, the nodes that have it, to all that they can reach.
+pub fn plan(graph: Graph, starts: [Int]) -> Plan fails NoSuchNode {
+  for start in starts {
+    if not graph.has_node(start) {
+      fail NoSuchNode { node: start, node_count: graph.node_count() }
+    }
+  }
+
+  forest = Forest.grow(graph, starts)
+  branches = Branches.measure(graph, forest)
+  broadcast = if trees.are_all_trees(forest, branches) {
+    trees.serve_longest_first(forest, branches)
+  } else {
+    matching.match_rounds(graph, starts, branches.by_urgency(forest))
+  }
+
+  if not schedule.is_broadcast(graph, starts, broadcast) { panic("the schedule breaks a rule") }
+
+  Plan { broadcast, unreached: forest.unreached() }
+}
