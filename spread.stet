@@ -2,6 +2,7 @@
 
 pub module
 
+import ./bounds
 import ./branches { Branches }
 import ./forest { Forest }
 import ./graph as graphs
@@ -16,6 +17,8 @@ pub type Call = schedule.Call
 pub data Plan {
   // The calls that spread the item, by round. Those in one round happen at the same time.
   broadcast: List<List<Call>>,
+  // No schedule has fewer rounds than this. If `broadcast` has this many, it's the best possible.
+  lower_bound: Int,
   // The nodes that no starting node can reach, in order. They're in no call.
   unreached: List<Int>,
 }
@@ -38,5 +41,6 @@ pub fn plan(graph: Graph, starts: [Int]) -> Plan fails NoSuchNode {
 
   if not schedule.is_broadcast(graph, starts, broadcast) { panic("the schedule breaks a rule") }
 
-  Plan { broadcast, unreached: forest.unreached() }
+  lower_bound = max(bounds.by_doubling(forest), bounds.by_bottleneck(forest, branches))
+  Plan { broadcast, lower_bound, unreached: forest.unreached() }
 }

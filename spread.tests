@@ -37,6 +37,7 @@ fn expect_sound_broadcast(case: Case, planned: Plan) {
 fn expect_sound(case: Case) {
   planned = case.planned()
   expect_sound_broadcast(case, planned)
+  expect 0 <= planned.lower_bound <= model.fewest_rounds(case.links, case.starts)
 }
 
 test "a plan keeps the rules on any small graph" (seed: u64) { expect_sound(small_case(seed)) }
@@ -88,4 +89,27 @@ test "familiar networks get the fewest rounds that are known for them" {
   expect grid.planned().broadcast.size == 6 + 8
   expect hypercube.planned().broadcast.size == 7
   expect racks.planned().broadcast.size == 6
+}
+
+test "on a tree with one start, the schedule meets the lower bound" (picks: List<u16>, start: u16) {
+  links = List.filled_by(picks.size, i => (i + 1, Int(picks[i]) % (i + 1)))
+  node_count = picks.size + 1
+  planned = Case { node_count, links, starts: [Int(start) % node_count] }.planned()
+  expect planned.broadcast.size == planned.lower_bound
+}
+
+test "the lower bound allows for doubling" {
+  complete = shape(17, (_, _) => true)
+  expect complete.planned().lower_bound == 5
+  expect Case { ..complete, starts: [0, 1, 0, 0] }.planned().lower_bound == 4
+}
+
+test "the lower bound allows for distance" {
+  ring = shape(20, (a, b) => b - a == 1 or b - a == 19)
+  expect ring.planned().lower_bound == 10
+}
+
+test "the lower bound allows for a hub beyond a cycle" {
+  // A triangle, with ten leaves on node 2.
+  expect shape(13, (a, b) => b <= 2 or a == 2).planned().lower_bound == 11
 }
