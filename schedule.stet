@@ -33,3 +33,8 @@ pub fn is_broadcast(graph: Graph, starts: [Int], rounds: [List<Call>]) -> Bool {
 
   true
 }
+
+// The same calls, from the last round to the first, with each one turned around.
+pub fn reversed(rounds: [List<Call>]) -> List<List<Call>> {
+  rounds.reversed().map(calls => calls.map(call => Call { from: call.to, to: call.from }))
+}

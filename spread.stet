@@ -17,6 +17,9 @@ pub type Call = schedule.Call
 pub data Plan {
   // The calls that spread the item, by round. Those in one round happen at the same time.
   broadcast: List<List<Call>>,
+  // The broadcast run backward. If each node passes on its own result and all that it has been
+  // sent, every result ends at a starting node.
+  gather: List<List<Call>>,
   // No schedule has fewer rounds than this. If `broadcast` has this many, it's the best possible.
   lower_bound: Int,
   // The nodes that no starting node can reach, in order. They're in no call.
@@ -42,5 +45,10 @@ pub fn plan(graph: Graph, starts: [Int]) -> Plan fails NoSuchNode {
   if not schedule.is_broadcast(graph, starts, broadcast) { panic("the schedule breaks a rule") }
 
   lower_bound = max(bounds.by_doubling(forest), bounds.by_bottleneck(forest, branches))
-  Plan { broadcast, lower_bound, unreached: forest.unreached() }
+  Plan {
+    broadcast,
+    gather: schedule.reversed(broadcast),
+    lower_bound,
+    unreached: forest.unreached(),
+  }
 }

@@ -15,14 +15,20 @@ fn small_case(seed: u64) -> Case {
   Case { node_count, links, starts: List.filled_by(rng.below(4), _ => rng.below(node_count)) }
 }
 
+fn expect_can_share_a_round(case: Case, calls: [Call]) {
+  ends = calls.map(call => call.from) + calls.map(call => call.to)
+  expect not calls.is_empty() and Set.of(ends).size == ends.size
+  for call in calls {
+    expect case.links.has((call.from, call.to)) or case.links.has((call.to, call.from))
+  }
+}
+
 // Plays the calls out, without the package's own check.
 fn expect_sound_broadcast(case: Case, planned: Plan) {
   var informed = model.set_of(case.starts)
   for calls in planned.broadcast {
-    ends = calls.flat_map(call => [call.from, call.to].map(node => node))
-    expect not calls.is_empty() and Set.of(ends).size == ends.size
+    expect_can_share_a_round(case, calls)
     for call in calls {
-      expect case.links.has((call.from, call.to)) or case.links.has((call.to, call.from))
       expect model.is_in(informed, call.from) and not model.is_in(informed, call.to)
     }
 
@@ -34,9 +40,27 @@ fn expect_sound_broadcast(case: Case, planned: Plan) {
   expect planned.unreached == nodes.filter(node => not model.is_in(informed, node))
 }
 
+// Gives each reachable node a result, and has each sender hand over all the results that it holds.
+fn expect_sound_gather(case: Case, planned: Plan) {
+  reachable = model.reachable(case.links, case.starts)
+  var held = List.filled_by(case.node_count, node => reachable & model.set_of([node]))
+  for calls in planned.gather {
+    expect_can_share_a_round(case, calls)
+    for call in calls {
+      expect held[call.from] != 0 and held[call.to] != 0
+      held[call.to] |= replace(edit held[call.from], 0)
+    }
+  }
+
+  expect planned.gather.size == planned.broadcast.size
+  expect held.sum() == reachable
+  for node, results in held { expect (results != 0) == case.starts.has(node) }
+}
+
 fn expect_sound(case: Case) {
   planned = case.planned()
   expect_sound_broadcast(case, planned)
+  expect_sound_gather(case, planned)
   expect 0 <= planned.lower_bound <= model.fewest_rounds(case.links, case.starts)
 }
 
@@ -112,4 +136,9 @@ test "the lower bound allows for distance" {
 test "the lower bound allows for a hub beyond a cycle" {
   // A triangle, with ten leaves on node 2.
   expect shape(13, (a, b) => b <= 2 or a == 2).planned().lower_bound == 11
+}
+
+test "gathering runs the broadcast backward" {
+  planned = Case { node_count: 3, links: [(0, 1), (1, 2)] }.planned()
+  expect planned.gather == [[Call { from: 2, to: 1 }], [Call { from: 1, to: 0 }]]
 }
