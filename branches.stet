@@ -44,5 +44,10 @@ pub fn Branches.by_urgency(self, forest: Forest) -> List<Int> {
     sizes[node] = 1 + forest.children[node].sum(child => sizes[child])
   }
 
-  forest.order.sorted_by(node => (-@need[node], -sizes[node]))
+  forest.order.sorted_by(node => (-@need[node], -sizes[node], scattered(node)))
 }
+
+// Breaks ties so that nodes with nearby numbers, which are often linked, come far apart. Otherwise
+// the hub of a wheel would work its way along the rim, calling nodes that were about to hear
+// anyway. The factor is 2^64 divided by the golden ratio.
+fn scattered(node: Int) -> u64 { u64(node) *% 0x9e37_79b9_7f4a_7c15 }

@@ -115,6 +115,13 @@ test "familiar networks get the fewest rounds that are known for them" {
   expect racks.planned().broadcast.size == 6
 }
 
+test "a wheel's hub spreads its calls around the rim" {
+  // In r rounds the item can reach at most r * r - r + 1 nodes of the rim, so 400 need 21.
+  // Calling them in order takes about half as many rounds as there are nodes.
+  wheel = shape(401, (a, b) => a == 0 or b - a == 1 or b - a == 399)
+  expect wheel.planned().broadcast.size <= 30
+}
+
 test "on a tree with one start, the schedule meets the lower bound" (picks: List<u16>, start: u16) {
   links = List.filled_by(picks.size, i => (i + 1, Int(picks[i]) % (i + 1)))
   node_count = picks.size + 1
