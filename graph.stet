@@ -11,12 +11,35 @@ NoSuchNode is Shown {
 
 // Nodes are numbered from 0, and every link works both ways.
 pub type Graph { pub readonly neighbors: List<List<Int>> }
+  claim every node, neighbors in @neighbors {
+    every neighbor in neighbors {
+      0 <= neighbor < @neighbors.size and neighbor != node and @neighbors[neighbor].has(node)
+    }
+  }
 
 // A link may be given more than once, in either direction. One from a node to itself is no use to
 // a schedule, and is left out.
 pub fn Graph.new(node_count: Size, links: [(Int, Int)]) -> Graph fails NoSuchNode {
+  claim succeeds == every link in links { 0 <= link.0 < node_count and 0 <= link.1 < node_count }
+  claim if succeeds { result.node_count() == node_count }
+  claim if succeeds {
+    every a: Int {
+      every b: Int {
+        result.has_link(a, b) == (a != b and (links.has((a, b)) or links.has((b, a))))
+      }
+    }
+  }
+
   var neighbors = List.filled(node_count, List<Int>())
-  for (a, b) in links {
+  for at, (a, b) in links {
+    invariant neighbors.size == node_count
+    invariant every link in links[..at] { 0 <= link.0 < node_count and 0 <= link.1 < node_count }
+    invariant every x in 0..node_count {
+      every y: Int {
+        neighbors[x].has(y) == (x != y and (links[..at].has((x, y)) or links[..at].has((y, x))))
+      }
+    }
+
     if not 0 <= a < node_count { fail NoSuchNode { node: a, node_count } }
     if not 0 <= b < node_count { fail NoSuchNode { node: b, node_count } }
     if a != b {

@@ -7,6 +7,7 @@ import ./branches { Branches }
 import ./forest { Forest }
 import ./graph as graphs
 import ./matching
+import ./rules
 import ./schedule
 import ./trees
 
@@ -28,6 +29,14 @@ pub data Plan {
 
 // Plans how to spread an item from `starts`, the nodes that have it, to all that they can reach.
 pub fn plan(graph: Graph, starts: [Int]) -> Plan fails NoSuchNode {
+  claim succeeds == every start in starts { graph.has_node(start) }
+  claim if succeeds {
+    rules.is_schedule(graph, starts, result.broadcast)
+      and rules.never_repeats(starts, result.broadcast)
+  }
+
+  claim if succeeds { rules.is_reversal(result.broadcast, result.gather) }
+
   for start in starts {
     if not graph.has_node(start) {
       fail NoSuchNode { node: start, node_count: graph.node_count() }

@@ -1,0 +1,57 @@
+// What follows from the claims on `plan`. This file is only here for its proofs.
+
+import ./graph { Graph }
+import ./rules { has_item, is_called, sends }
+import ./schedule { Call }
+import ./spread
+
+pub proof fn every_reachable_node_is_served(
+  graph: Graph,
+  starts: [Int],
+  rounds: [List<Call>],
+  path: [Int],
+) {
+  require rules.leaves_nobody_out(graph, starts, rounds), rules.is_path(graph, starts, path)
+  claim every node in path { has_item(starts, rounds, rounds.size, node) }
+
+  prove every i in 0..path.size { has_item(starts, rounds, rounds.size, path[i]) }
+}
+
+pub proof fn no_node_receives_twice(starts: [Int], rounds: [List<Call>], node: Int) {
+  require rules.never_repeats(starts, rounds), rules.has_one_call_at_a_time(rounds)
+  claim every round, calls in rounds {
+    every i, call in calls {
+      if call.to == node {
+        not starts.has(node)
+          and (every j in 0..i { calls[j].to != node })
+          and every earlier in 0..round { not is_called(rounds[earlier], node) }
+      }
+    }
+  }
+}
+
+pub proof fn gathering_is_sound(
+  graph: Graph,
+  starts: [Int],
+  rounds: [List<Call>],
+  gather: [List<Call>],
+) {
+  require rules.is_schedule(graph, starts, rounds), rules.never_repeats(starts, rounds)
+  require rules.is_reversal(rounds, gather)
+  claim rules.follows_links(graph, gather) and rules.has_one_call_at_a_time(gather)
+  claim rules.loses_no_result(starts, gather)
+
+  // Each node that was sent the item reports back.
+  claim every calls in rounds {
+    every call in calls {
+      any turned in gather { sends(turned, call.to) }
+    }
+  }
+
+  spec last = rounds.size - 1
+  prove every round, calls in gather {
+    calls.size == rounds[last - round].size and every i, call in calls {
+      call.from == rounds[last - round][i].to and call.to == rounds[last - round][i].from
+    }
+  }
+}

@@ -1,0 +1,95 @@
+// The rules of SPEC.md, as the claims state them. None of this is ever run.
+
+import ./graph { Graph }
+import ./schedule { Call }
+
+pub spec fn is_called(calls: [Call], node: Int) -> Bool {
+  any call in calls { call.to == node }
+}
+
+// Whether a node has the item once the first `done` rounds are over.
+pub spec fn has_item(starts: [Int], rounds: [List<Call>], done: Int, node: Int) -> Bool {
+  starts.has(node) or any round, calls in rounds { round < done and is_called(calls, node) }
+}
+
+pub spec fn follows_links(graph: Graph, rounds: [List<Call>]) -> Bool {
+  every calls in rounds {
+    every call in calls { graph.has_link(call.to, call.from) }
+  }
+}
+
+pub spec fn sends_after_receiving(starts: [Int], rounds: [List<Call>]) -> Bool {
+  every round, calls in rounds {
+    every call in calls { has_item(starts, rounds, round, call.from) }
+  }
+}
+
+pub spec fn are_apart(a: Call, b: Call) -> Bool {
+  a.from != b.from and a.from != b.to and a.to != b.from and a.to != b.to
+}
+
+pub spec fn has_one_call_at_a_time(rounds: [List<Call>]) -> Bool {
+  every calls in rounds {
+    every i in 0..calls.size {
+      every j in 0..i { are_apart(calls[i], calls[j]) }
+    }
+  }
+}
+
+// At the end, no node that has the item has a neighbor that lacks it.
+pub spec fn leaves_nobody_out(graph: Graph, starts: [Int], rounds: [List<Call>]) -> Bool {
+  every node, neighbors in graph.neighbors {
+    if has_item(starts, rounds, rounds.size, node) {
+      every neighbor in neighbors { has_item(starts, rounds, rounds.size, neighbor) }
+    }
+  }
+}
+
+pub spec fn never_repeats(starts: [Int], rounds: [List<Call>]) -> Bool {
+  every round, calls in rounds {
+    every call in calls { not has_item(starts, rounds, round, call.to) }
+  }
+}
+
+// Whether the rounds could be carried out, and would get the job done. They may waste calls.
+pub spec fn is_schedule(graph: Graph, starts: [Int], rounds: [List<Call>]) -> Bool {
+  follows_links(graph, rounds)
+    and sends_after_receiving(starts, rounds)
+    and has_one_call_at_a_time(rounds)
+    and leaves_nobody_out(graph, starts, rounds)
+}
+
+// Whether these nodes lead along links from a start, without coming to any node twice.
+pub spec fn is_path(graph: Graph, starts: [Int], path: [Int]) -> Bool {
+  path.size > 0
+    and starts.has(path[0])
+    and path.all_distinct(node => node)
+    and every i in 1..path.size { graph.has_link(path[i - 1], path[i]) }
+}
+
+pub spec fn is_reversal(rounds: [List<Call>], backward: [List<Call>]) -> Bool {
+  backward.size == rounds.size and every round, calls in rounds {
+    turned = backward[rounds.size - 1 - round]
+    turned.size == calls.size
+      and every i, call in calls { turned[i].from == call.to and turned[i].to == call.from }
+  }
+}
+
+pub spec fn sends(calls: [Call], node: Int) -> Bool {
+  any call in calls { call.from == node }
+}
+
+// Each result that's sent goes to a start, or to a node that will pass it on in a later round. A
+// node that has reported is in no later call, and a start never gives its results away.
+pub spec fn loses_no_result(starts: [Int], gather: [List<Call>]) -> Bool {
+  every round, calls in gather {
+    every call in calls {
+      not starts.has(call.from)
+        and (starts.has(call.to)
+          or any later in round + 1..gather.size { sends(gather[later], call.to) })
+        and every later in round + 1..gather.size {
+          not sends(gather[later], call.from) and not is_called(gather[later], call.from)
+        }
+    }
+  }
+}
