@@ -1,7 +1,7 @@
 // Measures what lies beyond each node of the forest. A node's branch is that node and all that
 // descend from it.
 
-import ./forest { Forest }
+import ./forest { Forest, are_children }
 import ./graph { Graph }
 
 // Each list has an item for every node of the graph.
@@ -15,10 +15,21 @@ pub type Branches {
 }
 
 pub fn Branches.measure(graph: Graph, forest: Forest) -> Branches {
+  proved require forest.depth.size == graph.node_count()
+  claim result.measures(graph, forest)
+
   var longest_first = List.filled(graph.node_count(), List<Int>())
   var need = List.filled(graph.node_count(), 0)
   var hangs = List.filled(graph.node_count(), false)
-  for node in reverse forest.order {
+  for at, node in reverse forest.order {
+    invariant every i in at..forest.order.size {
+      is_measured(forest, longest_first[forest.order[i]], need, forest.order[i])
+    }
+
+    invariant every i in at..forest.order.size {
+      hangs[forest.order[i]] == is_hanging(graph, forest, hangs, forest.order[i])
+    }
+
     longest_first[node] = forest.children[node].sorted_by(child => -need[child])
     need[node] = rounds_to_serve(longest_first[node], need)
     hangs[node] = not forest.is_start(node) and graph.neighbors[node].all(neighbor => {
@@ -31,8 +42,15 @@ pub fn Branches.measure(graph: Graph, forest: Forest) -> Branches {
 
 // The rounds until the last branch is finished, when a node calls these children in turn.
 pub fn rounds_to_serve(children: [Int], need: [Int]) -> Int {
+  claim takes_rounds(children, need, result)
+
   var rounds = 0
-  for turn, child in children { rounds = max(rounds, turn + 1 + need[child]) }
+  for turn, child in children {
+    invariant takes_rounds(children[..turn], need, rounds)
+
+    rounds = max(rounds, turn + 1 + need[child])
+  }
+
   rounds
 }
 
@@ -51,3 +69,47 @@ pub fn Branches.by_urgency(self, forest: Forest) -> List<Int> {
 // the hub of a wheel would work its way along the rim, calling nodes that were about to hear
 // anyway. The factor is 2^64 divided by the golden ratio.
 fn scattered(node: Int) -> u64 { u64(node) *% 0x9e37_79b9_7f4a_7c15 }
+
+pub spec fn Branches.measures(self, graph: Graph, forest: Forest) -> Bool {
+  count = forest.depth.size
+  graph.neighbors.size == count
+    and @longest_first.size == count
+    and @need.size == count
+    and @hangs.size == count
+    and every node in forest.order {
+      is_measured(forest, @longest_first[node], @need, node)
+        and @hangs[node] == is_hanging(graph, forest, @hangs, node)
+    }
+}
+
+spec fn is_measured(forest: Forest, children: [Int], need: [Int], node: Int) -> Bool {
+  0 <= node < need.size
+    and are_children(children, node, forest.parent)
+    and is_longest_first(children, need)
+    and takes_rounds(children, need, need[node])
+}
+
+pub spec fn is_longest_first(children: [Int], need: [Int]) -> Bool {
+  (every child in children { 0 <= child < need.size }) and every i in 0..children.size {
+    every j in 0..i { need[children[j]] >= need[children[i]] }
+  }
+}
+
+// Whether the last branch is finished in just that round, when these children are called in turn.
+pub spec fn takes_rounds(children: [Int], need: [Int], rounds: Int) -> Bool {
+  rounds >= 0
+    and (every turn, child in children {
+      0 <= child < need.size and turn + 1 + need[child] <= rounds
+    })
+    and (rounds == 0 or any turn, child in children { turn + 1 + need[child] == rounds })
+}
+
+spec fn is_hanging(graph: Graph, forest: Forest, hangs: [Bool], node: Int) -> Bool {
+  graph.has_node(node)
+    and forest.depth.size == graph.neighbors.size
+    and hangs.size == forest.depth.size
+    and forest.depth[node] != 0
+    and every neighbor in graph.neighbors[node] {
+      neighbor == forest.parent[node] or (forest.parent[neighbor] == node and hangs[neighbor])
+    }
+}
