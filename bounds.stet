@@ -1,12 +1,21 @@
 // Numbers of rounds that no schedule can beat.
 
-import ./branches { Branches, rounds_to_serve }
-import ./forest { Forest }
+part proofs/bounds
+
+import ./branches { Branches, is_longest_first, rounds_to_serve, takes_rounds }
+import ./forest { Forest, are_children }
+import ./graph { Graph }
+import ./rules { has_item }
+import ./schedule { Call }
 
 // The number of nodes that have the item can at most double in a round.
 pub fn by_doubling(forest: Forest) -> Int {
+  claim is_doubling_bound(forest, result)
+
   var informed = forest.order.count(node => forest.is_start(node)), rounds = 0
   while informed < forest.order.size {
+    invariant informed == doubled(forest, rounds) and is_doubling_bound(forest, rounds)
+
     informed *= 2
     rounds += 1
   }
@@ -17,11 +26,41 @@ pub fn by_doubling(forest: Forest) -> Int {
 // The item takes a round for each link on its way to a node, and only then can that node begin on
 // the trees that hang from it, which nobody else can serve. On a tree with one start this is exact.
 pub fn by_bottleneck(forest: Forest, branches: Branches) -> Int {
+  claim is_bottleneck_bound(forest, branches, result)
+
   var rounds = 0
   for node in forest.order {
+    invariant is_bottleneck_bound(forest, branches, rounds)
+
     hanging = branches.longest_first[node].filter(child => branches.hangs[child])
     rounds = max(rounds, forest.depth[node] + rounds_to_serve(hanging, branches.need))
   }
 
   rounds
+}
+
+// The most nodes that could have the item after that many rounds.
+spec fn doubled(forest: Forest, rounds: Int) -> Int {
+  claim result >= 0
+
+  if rounds <= 0 {
+    forest.order.count(node => forest.depth[node] == 0)
+  } else {
+    2 * doubled(forest, rounds - 1)
+  }
+}
+
+pub spec fn is_doubling_bound(forest: Forest, rounds: Int) -> Bool {
+  rounds == 0 or (rounds > 0 and doubled(forest, rounds - 1) < forest.order.size)
+}
+
+spec fn hanging_from(branches: Branches, node: Int) -> List<Int> {
+  children = branches.longest_first.get(node) else return []
+  children.filter(child => branches.hangs.get(child) == true)
+}
+
+pub spec fn is_bottleneck_bound(forest: Forest, branches: Branches, rounds: Int) -> Bool {
+  rounds == 0 or any node in forest.order {
+    takes_rounds(hanging_from(branches, node), branches.need, rounds - forest.depth[node])
+  }
 }

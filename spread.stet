@@ -36,6 +36,11 @@ pub fn plan(graph: Graph, starts: [Int]) -> Plan fails NoSuchNode {
   }
 
   claim if succeeds { rules.is_reversal(result.broadcast, result.gather) }
+  claim if succeeds {
+    every rival: List<List<Call>> {
+      if rules.is_schedule(graph, starts, rival) { rival.size >= result.lower_bound }
+    }
+  }
 
   for start in starts {
     if not graph.has_node(start) {
@@ -54,6 +59,12 @@ pub fn plan(graph: Graph, starts: [Int]) -> Plan fails NoSuchNode {
   if not schedule.is_broadcast(graph, starts, broadcast) { panic("the schedule breaks a rule") }
 
   lower_bound = max(bounds.by_doubling(forest), bounds.by_bottleneck(forest, branches))
+  prove every rival: List<List<Call>> {
+    if rules.is_schedule(graph, starts, rival) { rival.size >= lower_bound }
+  } by {
+    bounds.no_schedule_beats(graph, starts, forest, branches, rival)
+  }
+
   Plan {
     broadcast,
     gather: schedule.reversed(broadcast),

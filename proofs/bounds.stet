@@ -1,0 +1,299 @@
+// Why no schedule beats the bounds. `rival` is any schedule at all.
+
+part of bounds
+
+// The number of rounds after which a node first has the item, if that's `done` or more. It's one
+// more than the rounds that there are if the node never gets it.
+spec fn arrival_from(starts: [Int], rival: [List<Call>], done: Int, node: Int) -> Int {
+  decreases rival.size + 1 - done
+  claim result >= done
+  claim result > rival.size or has_item(starts, rival, result, node)
+  claim every sooner in done..min(result, rival.size + 1) {
+    not has_item(starts, rival, sooner, node)
+  }
+
+  if done > rival.size or has_item(starts, rival, done, node) { return done }
+  arrival_from(starts, rival, done + 1, node)
+}
+
+spec fn arrival(starts: [Int], rival: [List<Call>], node: Int) -> Int {
+  arrival_from(starts, rival, 0, node)
+}
+
+// The node that it first hears from.
+spec fn informer(starts: [Int], rival: [List<Call>], node: Int) -> Int {
+  calls = rival.get(arrival(starts, rival, node) - 1) else return -1
+  at = calls.find_where(call => call.to == node) else return -1
+  calls[at].from
+}
+
+// A node that isn't a start first hears in one of the rounds, from a neighbor that heard sooner.
+spec fn first_hears(graph: Graph, starts: [Int], rival: [List<Call>], node: Int) -> Bool {
+  round = arrival(starts, rival, node)
+  from = informer(starts, rival, node)
+  if starts.has(node) { return round == 0 }
+  1 <= round <= rival.size
+    and 0 <= from < graph.neighbors.size
+    and graph.has_link(node, from)
+    and arrival(starts, rival, from) < round
+    and any call in rival[round - 1] { call.from == from and call.to == node }
+}
+
+// All that the bounds need to know of a schedule: when each node first hears, and from whom.
+spec data Timing { round_count: Int, arrival: List<Int>, informer: List<Int> }
+
+spec fn Timing.fits(self, graph: Graph, forest: Forest) -> Bool {
+  count = graph.neighbors.size
+  forest.depth.size == count
+    and @arrival.size == count
+    and @informer.size == count
+    and @round_count >= 0
+    and (every node, links in forest.depth {
+      links < 0 or (0 <= @arrival[node] <= @round_count and (@arrival[node] == 0) == (links == 0))
+    })
+    and (every node, links in forest.depth {
+      links <= 0
+        or (0 <= @informer[node] < count
+          and graph.has_link(node, @informer[node])
+          and forest.depth[@informer[node]] >= 0
+          and @arrival[@informer[node]] < @arrival[node])
+    })
+    and every a in 0..count {
+      every b in 0..count {
+        if a != b and forest.depth[a] > 0 and forest.depth[b] > 0 and @arrival[a] == @arrival[b] {
+          @informer[a] != @informer[b]
+        }
+      }
+    }
+}
+
+spec fn timing_of(graph: Graph, starts: [Int], rival: [List<Call>]) -> Timing {
+  nodes = range_list(0, graph.neighbors.size)
+  Timing {
+    round_count: rival.size,
+    arrival: nodes.map(node => arrival(starts, rival, node)),
+    informer: nodes.map(node => informer(starts, rival, node)),
+  }
+}
+
+proof fn is_served(graph: Graph, starts: [Int], forest: Forest, rival: [List<Call>], node: Int) {
+  require forest.spans(graph, starts), rules.leaves_nobody_out(graph, starts, rival)
+  require graph.has_node(node), forest.depth[node] >= 0
+  decreases forest.depth[node]
+  claim has_item(starts, rival, rival.size, node)
+
+  if forest.depth[node] > 0 { is_served(graph, starts, forest, rival, forest.parent[node]) }
+}
+
+proof fn has_informer(graph: Graph, starts: [Int], rival: [List<Call>], node: Int) {
+  require rules.is_schedule(graph, starts, rival), has_item(starts, rival, rival.size, node)
+  claim first_hears(graph, starts, rival, node)
+
+  spec round = arrival(starts, rival, node)
+  spec from = informer(starts, rival, node)
+  prove 0 <= round <= rival.size
+  if round > 0 {
+    prove not has_item(starts, rival, round - 1, node)
+    prove rules.is_called(rival[round - 1], node)
+    prove has_item(starts, rival, round - 1, from)
+  }
+}
+
+proof fn timing_fits(graph: Graph, starts: [Int], forest: Forest, rival: [List<Call>]) {
+  require forest.spans(graph, starts), rules.is_schedule(graph, starts, rival)
+  claim timing_of(graph, starts, rival).fits(graph, forest)
+
+  prove every node, links in forest.depth {
+    if links >= 0 { first_hears(graph, starts, rival, node) }
+  } by {
+    is_served(graph, starts, forest, rival, node)
+    has_informer(graph, starts, rival, node)
+  }
+}
+
+// Doubling
+
+spec fn informed_after(forest: Forest, timing: Timing, done: Int) -> List<Int> {
+  forest.order.filter(node => timing.arrival.get(node) is some(round) and round <= done)
+}
+
+proof fn at_most_doubles(graph: Graph, forest: Forest, timing: Timing, done: Int) {
+  require timing.fits(graph, forest), done >= 0
+  claim informed_after(forest, timing, done + 1).size
+    <= 2 * informed_after(forest, timing, done).size
+
+  spec newcomers = forest.order.filter(node => timing.arrival[node] == done + 1)
+  prove informed_after(forest, timing, done + 1).size
+    == informed_after(forest, timing, done).size + newcomers.size
+  prove newcomers.all_distinct(node => node)
+  prove every node in newcomers {
+    forest.depth[node] > 0
+      and forest.order.has(timing.informer[node])
+      and informed_after(forest, timing, done).has(timing.informer[node])
+  }
+
+  pigeonhole(newcomers, node => timing.informer[node], informed_after(forest, timing, done))
+}
+
+proof fn doubling_limits(graph: Graph, forest: Forest, timing: Timing, done: Int, later: Int) {
+  require timing.fits(graph, forest), 0 <= done <= later
+  decreases later
+  claim informed_after(forest, timing, done).size <= doubled(forest, later)
+
+  if later > 0 {
+    doubling_limits(graph, forest, timing, min(done, later - 1), later - 1)
+  }
+
+  if done == later and done > 0 { at_most_doubles(graph, forest, timing, done - 1) }
+}
+
+// Bottlenecks
+
+proof fn takes_a_round_per_link(
+  graph: Graph,
+  starts: [Int],
+  forest: Forest,
+  timing: Timing,
+  node: Int,
+) {
+  require forest.spans(graph, starts), timing.fits(graph, forest)
+  require graph.has_node(node), forest.depth[node] >= 0
+  decreases timing.arrival[node]
+  claim timing.arrival[node] >= forest.depth[node]
+
+  if forest.depth[node] > 0 {
+    takes_a_round_per_link(graph, starts, forest, timing, timing.informer[node])
+    prove graph.has_link(timing.informer[node], node)
+  }
+}
+
+// The only others who could tell it are its children, and they have to hear from it.
+proof fn hears_from_parent(
+  graph: Graph,
+  forest: Forest,
+  branches: Branches,
+  timing: Timing,
+  node: Int,
+) {
+  require branches.measures(graph, forest), timing.fits(graph, forest)
+  require graph.has_node(node), forest.depth[node] >= 0, branches.hangs[node]
+  decreases timing.arrival[node]
+  claim timing.informer[node] == forest.parent[node]
+
+  if timing.informer[node] != forest.parent[node] {
+    hears_from_parent(graph, forest, branches, timing, timing.informer[node])
+  }
+}
+
+proof fn fit_between(rounds: [Int], first: Int, last: Int) {
+  require first <= last, rounds.all_distinct(round => round)
+  require every round in rounds { first <= round <= last }
+  claim rounds.size <= last + 1 - first
+
+  pigeonhole_in_range(rounds, round => round, first, last + 1)
+}
+
+// Of the children up to any turn, one hears no sooner than that turn, since each takes a round of
+// the node's own. And its branch needs at least as long as that of the child whose turn it is.
+proof fn serves_one_at_a_time(
+  graph: Graph,
+  starts: [Int],
+  forest: Forest,
+  branches: Branches,
+  timing: Timing,
+  node: Int,
+  children: [Int],
+  rounds: Int,
+) {
+  require forest.spans(graph, starts), branches.measures(graph, forest), timing.fits(graph, forest)
+  require graph.has_node(node), forest.depth[node] >= 0
+  require are_children(children, node, forest.parent), is_longest_first(children, branches.need)
+  require every child in children { branches.hangs[child] }
+  require takes_rounds(children, branches.need, rounds)
+  decreases forest.order.size - forest.depth[node]
+  claim timing.arrival[node] + rounds <= timing.round_count
+
+  prove every child in children {
+    timing.informer[child] == node
+      and timing.arrival[child] + branches.need[child] <= timing.round_count
+  } by {
+    prove forest.depth[child] == forest.depth[node] + 1 and forest.order.has(child)
+    hears_from_parent(graph, forest, branches, timing, child)
+    prove every below in branches.longest_first[child] { branches.hangs[below] } by {
+      prove graph.has_link(child, below)
+    }
+
+    serves_one_at_a_time(
+      graph,
+      starts,
+      forest,
+      branches,
+      timing,
+      child,
+      branches.longest_first[child],
+      branches.need[child],
+    )
+  }
+
+  prove every i in 0..children.size {
+    every j in 0..i { timing.arrival[children[i]] != timing.arrival[children[j]] }
+  } by {
+    prove children[i] != children[j]
+    prove forest.depth[children[i]] > 0 and forest.depth[children[j]] > 0
+    prove timing.informer[children[i]] == timing.informer[children[j]]
+  }
+
+  prove every turn, child in children {
+    timing.arrival[node] + turn + 1 + branches.need[child] <= timing.round_count
+  } by {
+    spec first = timing.arrival[node] + 1
+    spec last = timing.round_count - branches.need[child]
+    prove first <= timing.arrival[child] <= last
+    fit_between(children[..turn + 1].map(other => timing.arrival[other]), first, last)
+  }
+}
+
+pub proof fn no_schedule_beats(
+  graph: Graph,
+  starts: [Int],
+  forest: Forest,
+  branches: Branches,
+  rival: [List<Call>],
+) {
+  require forest.spans(graph, starts), branches.measures(graph, forest)
+  require rules.is_schedule(graph, starts, rival)
+  claim every rounds: Int {
+    if is_doubling_bound(forest, rounds) or is_bottleneck_bound(forest, branches, rounds) {
+      rounds <= rival.size
+    }
+  }
+
+  spec timing = timing_of(graph, starts, rival)
+  timing_fits(graph, starts, forest, rival)
+  prove informed_after(forest, timing, rival.size).size == forest.order.size
+  prove every rounds: Int {
+    if rounds > rival.size { not is_doubling_bound(forest, rounds) }
+  } by {
+    doubling_limits(graph, forest, timing, rival.size, rounds - 1)
+  }
+
+  prove every rounds: Int {
+    every node in forest.order {
+      if takes_rounds(hanging_from(branches, node), branches.need, rounds - forest.depth[node]) {
+        rounds <= rival.size
+      }
+    }
+  } by {
+    takes_a_round_per_link(graph, starts, forest, timing, node)
+    serves_one_at_a_time(
+      graph,
+      starts,
+      forest,
+      branches,
+      timing,
+      node,
+      hanging_from(branches, node),
+      rounds - forest.depth[node],
+    )
+  }
+}
