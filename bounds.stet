@@ -27,10 +27,15 @@ pub fn by_doubling(forest: Forest) -> Int {
 // the trees that hang from it, which nobody else can serve. On a tree with one start this is exact.
 pub fn by_bottleneck(forest: Forest, branches: Branches) -> Int {
   claim is_bottleneck_bound(forest, branches, result)
+  claim result >= 0
+    and every node in forest.order { leaves_time_for(forest, branches, node, result) }
 
   var rounds = 0
-  for node in forest.order {
+  for at, node in forest.order {
     invariant is_bottleneck_bound(forest, branches, rounds)
+    invariant every earlier in forest.order[..at] {
+      leaves_time_for(forest, branches, earlier, rounds)
+    }
 
     hanging = branches.longest_first[node].filter(child => branches.hangs[child])
     rounds = max(rounds, forest.depth[node] + rounds_to_serve(hanging, branches.need))
@@ -62,5 +67,12 @@ spec fn hanging_from(branches: Branches, node: Int) -> List<Int> {
 pub spec fn is_bottleneck_bound(forest: Forest, branches: Branches, rounds: Int) -> Bool {
   rounds == 0 or any node in forest.order {
     takes_rounds(hanging_from(branches, node), branches.need, rounds - forest.depth[node])
+  }
+}
+
+spec fn leaves_time_for(forest: Forest, branches: Branches, node: Int, rounds: Int) -> Bool {
+  0 <= node < forest.depth.size and every turn, child in hanging_from(branches, node) {
+    0 <= child < branches.need.size
+      and forest.depth[node] + turn + 1 + branches.need[child] <= rounds
   }
 }

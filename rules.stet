@@ -67,6 +67,20 @@ pub spec fn is_path(graph: Graph, starts: [Int], path: [Int]) -> Bool {
     and every i in 1..path.size { graph.has_link(path[i - 1], path[i]) }
 }
 
+// Whether there's only one path to each node that can be reached. That's so of a tree with one
+// start, and of separate trees with one start each.
+pub spec fn is_tree(graph: Graph, starts: [Int]) -> Bool {
+  every a: List<Int> {
+    every b: List<Int> {
+      if is_path(graph, starts, a)
+          and is_path(graph, starts, b)
+          and a[a.size - 1] == b[b.size - 1] {
+        a == b
+      }
+    }
+  }
+}
+
 pub spec fn is_reversal(rounds: [List<Call>], backward: [List<Call>]) -> Bool {
   backward.size == rounds.size and every round, calls in rounds {
     turned = backward[rounds.size - 1 - round]

@@ -42,6 +42,9 @@ pub fn plan(graph: Graph, starts: [Int]) -> Plan fails NoSuchNode {
     }
   }
 
+  // So on a tree, no schedule uses fewer rounds.
+  claim if succeeds and rules.is_tree(graph, starts) { result.broadcast.size == result.lower_bound }
+
   for start in starts {
     if not graph.has_node(start) {
       fail NoSuchNode { node: start, node_count: graph.node_count() }
@@ -63,6 +66,11 @@ pub fn plan(graph: Graph, starts: [Int]) -> Plan fails NoSuchNode {
     if rules.is_schedule(graph, starts, rival) { rival.size >= lower_bound }
   } by {
     bounds.no_schedule_beats(graph, starts, forest, branches, rival)
+  }
+
+  prove if rules.is_tree(graph, starts) { broadcast.size <= lower_bound } by {
+    trees.tree_is_recognized(graph, starts, forest, branches)
+    bounds.is_exact_on_trees(graph, forest, branches, lower_bound)
   }
 
   Plan {

@@ -1,7 +1,11 @@
 // Schedules a tree in the fewest rounds, by serving the branch that needs longest first.
 
+part proofs/trees
+
 import ./branches { Branches }
 import ./forest { Forest }
+import ./graph { Graph }
+import ./rules
 import ./schedule { Call }
 
 // Whether all that can be reached is trees that hang from the starts, so that no node has a choice
@@ -12,6 +16,10 @@ pub fn are_all_trees(forest: Forest, branches: Branches) -> Bool {
 
 // As soon as a node has the item, it calls one child in each round.
 pub fn serve_longest_first(forest: Forest, branches: Branches) -> List<List<Call>> {
+  claim result.size == 0 or any node in forest.order {
+    forest.depth[node] == 0 and branches.need[node] == result.size
+  }
+
   var round_count = 0
   for node in forest.order {
     if forest.is_start(node) { round_count = max(round_count, branches.need[node]) }

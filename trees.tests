@@ -1,4 +1,3 @@
-import ./graph { Graph }
 import ./model
 import ./schedule { is_broadcast }
 

@@ -297,3 +297,20 @@ pub proof fn no_schedule_beats(
     )
   }
 }
+
+// When all of a start's branches hang, the bottleneck at that start is all that it needs.
+pub proof fn is_exact_on_trees(graph: Graph, forest: Forest, branches: Branches, rounds: Int) {
+  require branches.measures(graph, forest)
+  require every node in forest.order { forest.is_start(node) or branches.hangs[node] }
+  require rounds >= 0,
+    every node in forest.order { leaves_time_for(forest, branches, node, rounds) }
+  claim every node in forest.order { branches.need[node] <= rounds }
+
+  prove every node in forest.order { branches.need[node] <= rounds } by {
+    prove every child in branches.longest_first[node] {
+      forest.depth[child] > 0 and forest.order.has(child) and branches.hangs[child]
+    }
+
+    prove hanging_from(branches, node) == branches.longest_first[node]
+  }
+}

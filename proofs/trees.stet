@@ -1,0 +1,71 @@
+// Why a tree, as rules.stet defines one, is always given to `serve_longest_first`.
+
+part of trees
+
+// The forest's path to a node, which begins at a start.
+spec fn path_to(forest: Forest, node: Int) -> List<Int> {
+  decreases forest.depth.get(node) else 0
+  claim if forest.depth.get(node) is some(links) and links >= 0 {
+    result.size == links + 1
+      and result[links] == node
+      and (every i, step in result { 0 <= step < forest.depth.size and forest.depth[step] == i })
+      and every i in 1..result.size { forest.parent[result[i]] == result[i - 1] }
+  }
+
+  if forest.depth.get(node) is some(links) and links > 0 {
+    path_to(forest, forest.parent[node]) + [node]
+  } else {
+    [node]
+  }
+}
+
+// Any other link would be a second way to reach its deeper end.
+proof fn links_parent_to_child(graph: Graph, starts: [Int], forest: Forest, near: Int, far: Int) {
+  require forest.spans(graph, starts), rules.is_tree(graph, starts)
+  require graph.has_link(near, far), 0 <= forest.depth[near] <= forest.depth[far]
+  claim forest.parent[far] == near
+
+  spec direct = path_to(forest, far)
+  spec detour = path_to(forest, near) + [far]
+  prove forest.order.has(far) and forest.order.has(near)
+  prove direct.size <= forest.order.size
+  prove forest.depth[near] + 2 <= forest.order.size
+  prove rules.is_path(graph, starts, direct)
+  prove rules.is_path(graph, starts, detour)
+  prove direct == detour
+  prove direct[forest.depth[near]] == near
+}
+
+proof fn branch_hangs(graph: Graph, starts: [Int], forest: Forest, branches: Branches, node: Int) {
+  require forest.spans(graph, starts),
+    branches.measures(graph, forest),
+    rules.is_tree(graph, starts)
+  require graph.has_node(node), forest.depth[node] > 0
+  decreases forest.order.size - forest.depth[node]
+  claim branches.hangs[node]
+
+  prove forest.order.has(node)
+  prove every neighbor in graph.neighbors[node] {
+    neighbor == forest.parent[node]
+      or (forest.parent[neighbor] == node and branches.hangs[neighbor])
+  } by {
+    if forest.depth[neighbor] <= forest.depth[node] {
+      links_parent_to_child(graph, starts, forest, neighbor, node)
+    } else {
+      links_parent_to_child(graph, starts, forest, node, neighbor)
+      branch_hangs(graph, starts, forest, branches, neighbor)
+    }
+  }
+}
+
+pub proof fn tree_is_recognized(graph: Graph, starts: [Int], forest: Forest, branches: Branches) {
+  require forest.spans(graph, starts), branches.measures(graph, forest)
+  require rules.is_tree(graph, starts)
+  claim every node in forest.order { forest.is_start(node) or branches.hangs[node] }
+
+  prove every node in forest.order {
+    if forest.depth[node] > 0 { branches.hangs[node] }
+  } by {
+    branch_hangs(graph, starts, forest, branches, node)
+  }
+}
