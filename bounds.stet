@@ -3,7 +3,7 @@
 part proofs/bounds
 
 import ./branches { Branches, is_longest_first, rounds_to_serve, takes_rounds }
-import ./forest { Forest, are_children }
+import ./forest { Forest, are_children, reaches_the_served }
 import ./graph { Graph }
 import ./rules { has_item }
 import ./schedule { Call }

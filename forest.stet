@@ -1,6 +1,10 @@
 // The breadth-first forest, which joins each reachable node to its nearest starting node.
 
+part proofs/forest
+
 import ./graph { Graph }
+import ./rules { has_item }
+import ./schedule { Call }
 
 // Each list but `order` has an item for every node of the graph.
 pub type Forest {

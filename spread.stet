@@ -4,7 +4,7 @@ pub module
 
 import ./bounds
 import ./branches { Branches }
-import ./forest { Forest }
+import ./forest { Forest, reaches_the_served }
 import ./graph as graphs
 import ./matching
 import ./rules
@@ -35,6 +35,13 @@ pub fn plan(graph: Graph, starts: [Int]) -> Plan fails NoSuchNode {
       and rules.never_repeats(starts, result.broadcast)
   }
 
+  claim if succeeds {
+    every node: Int {
+      is_served = rules.has_item(starts, result.broadcast, result.broadcast.size, node)
+      result.unreached.has(node) == (graph.has_node(node) and not is_served)
+    }
+  }
+
   claim if succeeds { rules.is_reversal(result.broadcast, result.gather) }
   claim if succeeds {
     every rival: List<List<Call>> {
@@ -60,6 +67,7 @@ pub fn plan(graph: Graph, starts: [Int]) -> Plan fails NoSuchNode {
   }
 
   if not schedule.is_broadcast(graph, starts, broadcast) { panic("the schedule breaks a rule") }
+  proof reaches_the_served(graph, starts, forest, broadcast)
 
   lower_bound = max(bounds.by_doubling(forest), bounds.by_bottleneck(forest, branches))
   prove every rival: List<List<Call>> {

@@ -76,15 +76,6 @@ spec fn timing_of(graph: Graph, starts: [Int], rival: [List<Call>]) -> Timing {
   }
 }
 
-proof fn is_served(graph: Graph, starts: [Int], forest: Forest, rival: [List<Call>], node: Int) {
-  require forest.spans(graph, starts), rules.leaves_nobody_out(graph, starts, rival)
-  require graph.has_node(node), forest.depth[node] >= 0
-  decreases forest.depth[node]
-  claim has_item(starts, rival, rival.size, node)
-
-  if forest.depth[node] > 0 { is_served(graph, starts, forest, rival, forest.parent[node]) }
-}
-
 proof fn has_informer(graph: Graph, starts: [Int], rival: [List<Call>], node: Int) {
   require rules.is_schedule(graph, starts, rival), has_item(starts, rival, rival.size, node)
   claim first_hears(graph, starts, rival, node)
@@ -106,7 +97,7 @@ proof fn timing_fits(graph: Graph, starts: [Int], forest: Forest, rival: [List<C
   prove every node, links in forest.depth {
     if links >= 0 { first_hears(graph, starts, rival, node) }
   } by {
-    is_served(graph, starts, forest, rival, node)
+    reaches_the_served(graph, starts, forest, rival)
     has_informer(graph, starts, rival, node)
   }
 }
