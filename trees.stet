@@ -16,12 +16,12 @@ pub fn are_all_trees(forest: Forest, branches: Branches) -> Bool {
 
 // As soon as a node has the item, it calls one child in each round.
 pub fn serve_longest_first(forest: Forest, branches: Branches) -> List<List<Call>> {
-  claim result.size == 0 or any node in forest.order {
-    forest.depth[node] == 0 and branches.need[node] == result.size
-  }
+  claim is_need_of_a_start(forest, branches, result.size)
 
   var round_count = 0
   for node in forest.order {
+    invariant is_need_of_a_start(forest, branches, round_count)
+
     if forest.is_start(node) { round_count = max(round_count, branches.need[node]) }
   }
 
@@ -36,4 +36,10 @@ pub fn serve_longest_first(forest: Forest, branches: Branches) -> List<List<Call
   }
 
   rounds
+}
+
+spec fn is_need_of_a_start(forest: Forest, branches: Branches, rounds: Int) -> Bool {
+  rounds == 0 or any node in forest.order {
+    forest.depth[node] == 0 and branches.need.get(node) == rounds
+  }
 }
