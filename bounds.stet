@@ -31,12 +31,7 @@ pub fn by_bottleneck(forest: Forest, branches: Branches) -> Int {
     and every node in forest.order { leaves_time_for(forest, branches, node, result) }
 
   var rounds = 0
-  for at, node in forest.order {
-    invariant is_bottleneck_bound(forest, branches, rounds)
-    invariant every earlier in forest.order[..at] {
-      leaves_time_for(forest, branches, earlier, rounds)
-    }
-
+  for node in forest.order {
     hanging = branches.longest_first[node].filter(child => branches.hangs[child])
     rounds = max(rounds, forest.depth[node] + rounds_to_serve(hanging, branches.need))
   }

@@ -45,11 +45,7 @@ pub fn rounds_to_serve(children: [Int], need: [Int]) -> Int {
   claim takes_rounds(children, need, result)
 
   var rounds = 0
-  for turn, child in children {
-    invariant takes_rounds(children[..turn], need, rounds)
-
-    rounds = max(rounds, turn + 1 + need[child])
-  }
+  for turn, child in children { rounds = max(rounds, turn + 1 + need[child]) }
 
   rounds
 }

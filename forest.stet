@@ -24,7 +24,6 @@ pub fn Forest.grow(graph: Graph, starts: [Int]) -> Forest {
   var parent = List.filled(graph.node_count(), -1)
   var children = List.filled(graph.node_count(), List<Int>())
   for at, start in starts {
-    invariant is_nearest_first(order, depth)
     invariant every node, links in depth {
       links == if starts[..at].has(node) { 0 } else { -1 }
     }
@@ -37,12 +36,7 @@ pub fn Forest.grow(graph: Graph, starts: [Int]) -> Forest {
 
   var at = 0
   while at < order.size {
-    invariant 0 <= at <= order.size
     invariant is_nearest_first(order, depth) and is_family(depth, parent, children)
-    invariant is_rooted(graph, starts, depth, parent)
-    invariant every i in 0..at {
-      is_near_all(graph.neighbors[order[i]], depth, depth[order[i]])
-    }
 
     invariant at == order.size or every other in order { depth[other] <= depth[order[at]] + 1 }
 
@@ -83,10 +77,6 @@ pub fn Forest.unreached(self) -> List<Int> {
 
   var nodes = List<Int>()
   for node in 0..@depth.size {
-    invariant every other: Int {
-      nodes.has(other) == (0 <= other < node and not @reaches(other))
-    }
-
     if not @reaches(node) { nodes.push(node) }
   }
 

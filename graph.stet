@@ -32,8 +32,6 @@ pub fn Graph.new(node_count: Size, links: [(Int, Int)]) -> Graph fails NoSuchNod
 
   var neighbors = List.filled(node_count, List<Int>())
   for at, (a, b) in links {
-    invariant neighbors.size == node_count
-    invariant every link in links[..at] { 0 <= link.0 < node_count and 0 <= link.1 < node_count }
     invariant every x in 0..node_count {
       every y: Int {
         neighbors[x].has(y) == (x != y and (links[..at].has((x, y)) or links[..at].has((y, x))))

@@ -13,8 +13,6 @@ pub proof fn every_reachable_node_is_served(
 ) {
   require rules.leaves_nobody_out(graph, starts, rounds), rules.is_path(graph, starts, path)
   claim every node in path { has_item(starts, rounds, rounds.size, node) }
-
-  prove every i in 0..path.size { has_item(starts, rounds, rounds.size, path[i]) }
 }
 
 pub proof fn no_node_receives_twice(starts: [Int], rounds: [List<Call>], node: Int) {

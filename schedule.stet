@@ -18,15 +18,9 @@ pub fn is_broadcast(graph: Graph, starts: [Int], rounds: [List<Call>]) -> Bool {
 
   var is_informed = List.filled(graph.node_count(), false)
   var last_busy = List.filled(graph.node_count(), -1)
-  for at, start in starts {
-    invariant every node, flag in is_informed { flag == starts[..at].has(node) }
-
-    is_informed[start] = true
-  }
+  for start in starts { is_informed[start] = true }
 
   for round, calls in rounds {
-    invariant every node, flag in is_informed { flag == has_item(starts, rounds, round, node) }
-    invariant every busy in last_busy { busy < round }
     invariant every r in 0..round { keeps_rules(graph, starts, rounds, r, rounds[r].size) }
 
     for at, call in calls {
@@ -34,7 +28,6 @@ pub fn is_broadcast(graph: Graph, starts: [Int], rounds: [List<Call>]) -> Bool {
         flag == (has_item(starts, rounds, round, node) or is_called(calls[..at], node))
       }
 
-      invariant every busy in last_busy { busy <= round }
       invariant keeps_rules(graph, starts, rounds, round, at)
       invariant every i in 0..at {
         graph.has_node(calls[i].from)

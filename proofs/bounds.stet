@@ -82,10 +82,8 @@ proof fn has_informer(graph: Graph, starts: [Int], rival: [List<Call>], node: In
 
   spec round = arrival(starts, rival, node)
   spec from = informer(starts, rival, node)
-  prove 0 <= round <= rival.size
   if round > 0 {
     prove not has_item(starts, rival, round - 1, node)
-    prove rules.is_called(rival[round - 1], node)
     prove has_item(starts, rival, round - 1, from)
   }
 }
@@ -154,7 +152,6 @@ proof fn takes_a_round_per_link(
 
   if forest.depth[node] > 0 {
     takes_a_round_per_link(graph, starts, forest, timing, timing.informer[node])
-    prove graph.has_link(timing.informer[node], node)
   }
 }
 
@@ -226,12 +223,14 @@ proof fn serves_one_at_a_time(
     )
   }
 
+  // They all hear from this node, so no two hear in the same round.
   prove every i in 0..children.size {
     every j in 0..i { timing.arrival[children[i]] != timing.arrival[children[j]] }
   } by {
-    prove children[i] != children[j]
-    prove forest.depth[children[i]] > 0 and forest.depth[children[j]] > 0
     prove timing.informer[children[i]] == timing.informer[children[j]]
+    prove forest.depth[children[i]] > 0
+      and forest.depth[children[j]] > 0
+      and children[i] != children[j]
   }
 
   prove every turn, child in children {
@@ -239,7 +238,6 @@ proof fn serves_one_at_a_time(
   } by {
     spec first = timing.arrival[node] + 1
     spec last = timing.round_count - branches.need[child]
-    prove first <= timing.arrival[child] <= last
     fit_between(children[..turn + 1].map(other => timing.arrival[other]), first, last)
   }
 }
@@ -261,7 +259,6 @@ pub proof fn no_schedule_beats(
 
   spec timing = timing_of(graph, starts, rival)
   timing_fits(graph, starts, forest, rival)
-  prove informed_after(forest, timing, rival.size).size == forest.order.size
   prove every rounds: Int {
     if rounds > rival.size { not is_doubling_bound(forest, rounds) }
   } by {
@@ -301,7 +298,5 @@ pub proof fn is_exact_on_trees(graph: Graph, forest: Forest, branches: Branches,
     prove every child in branches.longest_first[node] {
       forest.depth[child] > 0 and forest.order.has(child) and branches.hangs[child]
     }
-
-    prove hanging_from(branches, node) == branches.longest_first[node]
   }
 }

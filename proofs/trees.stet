@@ -27,13 +27,9 @@ proof fn links_parent_to_child(graph: Graph, starts: [Int], forest: Forest, near
 
   spec direct = path_to(forest, far)
   spec detour = path_to(forest, near) + [far]
-  prove forest.order.has(far) and forest.order.has(near)
-  prove direct.size <= forest.order.size
-  prove forest.depth[near] + 2 <= forest.order.size
   prove rules.is_path(graph, starts, direct)
   prove rules.is_path(graph, starts, detour)
-  prove direct == detour
-  prove direct[forest.depth[near]] == near
+  prove direct == detour  // Both end at `far`, and a tree has only one such path.
 }
 
 proof fn branch_hangs(graph: Graph, starts: [Int], forest: Forest, branches: Branches, node: Int) {
@@ -44,7 +40,6 @@ proof fn branch_hangs(graph: Graph, starts: [Int], forest: Forest, branches: Bra
   decreases forest.order.size - forest.depth[node]
   claim branches.hangs[node]
 
-  prove forest.order.has(node)
   prove every neighbor in graph.neighbors[node] {
     neighbor == forest.parent[node]
       or (forest.parent[neighbor] == node and branches.hangs[neighbor])
@@ -52,7 +47,7 @@ proof fn branch_hangs(graph: Graph, starts: [Int], forest: Forest, branches: Bra
     if forest.depth[neighbor] <= forest.depth[node] {
       links_parent_to_child(graph, starts, forest, neighbor, node)
     } else {
-      links_parent_to_child(graph, starts, forest, node, neighbor)
+      links_parent_to_child(graph, starts, forest, node, neighbor)  // So it's a child.
       branch_hangs(graph, starts, forest, branches, neighbor)
     }
   }
