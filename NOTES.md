@@ -12,3 +12,9 @@
 4. On a tree with one starting node, no schedule uses fewer rounds.
 5. No schedule, however clever, finishes in fewer rounds than the lower bound.
 6. Gathering loses no result: a node reports once, after all those that report to it, and every result ends at a starting node.
+
+## Other rules
+- A link or a starting node that's given twice counts once, and a link from a node to itself is ignored. None of these stops a graph from being a tree, and nor does a cycle that can't be reached.
+- With no starting node, the plan has no rounds and every node is unreached.
+- No round is empty, and the same input always gives the same plan.
+- What lies beyond a node is measured once, on the breadth-first forest from the starting nodes: first by the rounds that its branch needs, and then by its size. A matching breaks ties by scattering the node numbers.

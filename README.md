@@ -38,8 +38,20 @@ at least 3 rounds, 0 nodes out of reach
 Links work both ways. `Graph.new` and `plan` fail with `NoSuchNode` if you name a node that isn't in the graph.
 
 ## How good the schedule is
-On a tree with one starting node it's the best possible: each node serves the branch that needs longest first. On other graphs the best is NP-hard to find. There each round has as many calls as it can, and favors the receivers that have most beyond them.
+On a tree with one starting node it's the best possible: each node serves the branch that needs longest first. With cycles or several starting nodes it may not be the best, which in general is NP-hard to find. Each round then has as many calls as it can, and favors the receivers that have most beyond them.
 
 The lower bound allows for doubling, for distance, and for trees that only one node can serve. It can be far below the best schedule, as when two hubs share all their neighbors.
 
-A tree or a grid of a million nodes takes under a second. A random graph with a million nodes and three million links takes 4 to 8 seconds.
+Planning for a million nodes takes under a second on a tree, or on a grid with one starting node. It takes about 4 seconds on a random graph with three million links, and up to 10 when half the nodes start with the item.
+
+## What's proved
+For every plan that's returned:
+- No schedule has fewer rounds than `lower_bound`.
+- On a tree with one starting node, `broadcast` has exactly that many rounds, so none is shorter.
+- `gather` is `broadcast` in reverse. Each node that was sent the item reports once, after all those that report to it, to a starting node or to one that reports later.
+- `unreached` lists just the nodes that end without the item.
+- The graph has just the links that you gave it, and input is refused only if it names a node that isn't there.
+
+**Checked on every call.** No node sends before it has received, calls a node that isn't its neighbor, or takes part in two calls in a round. Every reachable node that lacks the item receives it exactly once. `plan` checks its schedule and would panic rather than return one that breaks these rules. The check is proved to accept no such schedule, and rules.stet has the definitions.
+
+**Only tested.** That `plan` always finishes and passes its own check, on small graphs of all kinds and on some of a million nodes. That each round has the most calls and the most urgent receivers that it could, against a search of every matching. That the lower bound is of use on graphs other than trees, and that complete graphs, rings, grids and hypercubes get the fewest rounds, on a few examples.
