@@ -1,5 +1,6 @@
 import random
 import ./model
+import ./plain
 
 // A graph and its starting nodes, as a user would give them.
 data Case { node_count: Size, links: List<(Int, Int)>, starts: List<Int> = [0] }
@@ -15,6 +16,32 @@ fn small_case(seed: u64) -> Case {
   Case { node_count, links, starts: List.filled_by(rng.below(4), _ => rng.below(node_count)) }
 }
 
+// Up to 300 nodes, in one of several styles, with anything from one start to half the nodes.
+fn larger_case(seed: u64) -> Case {
+  var rng = random.new(seed)
+  node_count = 15 + rng.below(286)
+  hub_count = 1 + rng.below(8)
+  style = rng.below(4)
+  links = List.filled_by(node_count * (2 + rng.below(7)) / 2, i => {
+    node = i % node_count
+    other = match style {
+      0 => rng.below(node_count)  // A mesh.
+      1 => (node + 1 + rng.below(4)) % node_count  // A long, thin ring.
+      2 => rng.below(if i % 3 == 0 { node_count } else { hub_count })  // A few hubs.
+      else => if i < node_count + hub_count { rng.below(node + 1) } else { node }  // Nearly a tree.
+    }
+
+    (node, other)
+  })
+
+  start_count = 1 + rng.below([1, 8, node_count / 2][rng.below(3)])
+  Case { node_count, links, starts: List.filled_by(start_count, _ => rng.below(node_count)) }
+}
+
+fn Case.neighbors(self) -> List<List<Int>> { plain.neighbors_of(@node_count, @links) }
+
+fn Case.reachable(self) -> Set<Int> { Set.of(plain.children_of(@neighbors(), @starts).keys()) }
+
 fn expect_can_share_a_round(case: Case, calls: [Call]) {
   ends = calls.map(call => call.from) + calls.map(call => call.to)
   expect not calls.is_empty() and Set.of(ends).size == ends.size
@@ -25,46 +52,79 @@ fn expect_can_share_a_round(case: Case, calls: [Call]) {
 
 // Plays the calls out, without the package's own check.
 fn expect_sound_broadcast(case: Case, planned: Plan) {
-  var informed = model.set_of(case.starts)
+  var informed = Set.of(case.starts)
   for calls in planned.broadcast {
     expect_can_share_a_round(case, calls)
-    for call in calls {
-      expect model.is_in(informed, call.from) and not model.is_in(informed, call.to)
-    }
-
-    informed |= model.set_of(calls.map(call => call.to))
+    for call in calls { expect informed.has(call.from) and not informed.has(call.to) }
+    informed.extend(calls.map(call => call.to))
   }
 
-  expect informed == model.reachable(case.links, case.starts)
+  expect informed == case.reachable()
   nodes = List.filled_by(case.node_count, node => node)
-  expect planned.unreached == nodes.filter(node => not model.is_in(informed, node))
+  expect planned.unreached == nodes.filter(node => not informed.has(node))
 }
 
 // Gives each reachable node a result, and has each sender hand over all the results that it holds.
 fn expect_sound_gather(case: Case, planned: Plan) {
-  reachable = model.reachable(case.links, case.starts)
-  var held = List.filled_by(case.node_count, node => reachable & model.set_of([node]))
+  reachable = case.reachable()
+  var held = List.filled(case.node_count, List<Int>())
+  for node in reachable { held[node].push(node) }
   for calls in planned.gather {
     expect_can_share_a_round(case, calls)
     for call in calls {
-      expect held[call.from] != 0 and held[call.to] != 0
-      held[call.to] |= replace(edit held[call.from], 0)
+      expect not held[call.from].is_empty() and not held[call.to].is_empty()
+      results = replace(edit held[call.from], [])
+      held[call.to].append(results)
     }
   }
 
   expect planned.gather.size == planned.broadcast.size
-  expect held.sum() == reachable
-  for node, results in held { expect (results != 0) == case.starts.has(node) }
+  expect held.flat_map(results => results).sorted() == reachable.keys().sorted()
+  for node, results in held { expect results.is_empty() != case.starts.has(node) }
+}
+
+// Ties may be broken either way, so this compares the receivers' urgencies and not their numbers.
+fn expect_most_urgent_receivers(case: Case, planned: Plan) {
+  neighbors = case.neighbors()
+  children = plain.children_of(neighbors, case.starts)
+  urgency = Map.of(children.keys(), node => (node, plain.urgency_of(children, node)))
+  wanted = children.keys().sorted_by(node => urgency[node]).reversed()
+
+  // Where no node has a choice of whom to hear from, the size of a branch makes no difference.
+  has_choice = children.any((node, below) => {
+    others = Set.of(neighbors[node].filter(other => other != node and not below.has(other)))
+    others.size > Int(not case.starts.has(node))
+  })
+
+  var informed = Set.of(case.starts)
+  for calls in planned.broadcast {
+    receivers = calls.map(call => call.to)
+    actual = receivers.map(node => urgency[node]).sorted()
+    best = plain.best_receivers(neighbors, informed, wanted).map(node => urgency[node]).sorted()
+    expect actual.map(branch => branch.0) == best.map(branch => branch.0)
+    if has_choice { expect actual == best }
+    informed.extend(receivers)
+  }
 }
 
 fn expect_sound(case: Case) {
   planned = case.planned()
   expect_sound_broadcast(case, planned)
   expect_sound_gather(case, planned)
+  expect_most_urgent_receivers(case, planned)
+  expect model.set_of(case.reachable().keys()) == model.reachable(case.links, case.starts)
   expect 0 <= planned.lower_bound <= model.fewest_rounds(case.links, case.starts)
 }
 
 test "a plan keeps the rules on any small graph" (seed: u64) { expect_sound(small_case(seed)) }
+
+test "a plan keeps the rules, and favors the urgent, on graphs of up to 300 nodes" (seed: u64) {
+  case = larger_case(seed)
+  planned = case.planned()
+  expect_sound_broadcast(case, planned)
+  expect_sound_gather(case, planned)
+  expect_most_urgent_receivers(case, planned)
+}
 
 test "a plan keeps the rules on every graph of 4 nodes, from every set of starts" {
   pairs = [(0, 1), (0, 2), (0, 3), (1, 2), (1, 3), (2, 3)]
@@ -88,6 +148,16 @@ test "with a cycle too, the neighbor with much beyond it is called first" {
   // A triangle, with a tail from node 2.
   planned = Case { node_count: 5, links: [(0, 1), (0, 2), (1, 2), (2, 3), (3, 4)] }.planned()
   expect planned.broadcast[0] == [Call { from: 0, to: 2 }] and planned.broadcast.size == 3
+}
+
+test "with several starts, the neighbors with much beyond them are called first" {
+  // The starts 0 and 1 can both call 2 and 3. Node 3 leads a path of two more, and 4, which only 0
+  // can call, has a leaf. So 0 has to leave 3 to the other start, and 2 has to wait.
+  links = [(0, 2), (1, 2), (0, 3), (1, 3), (0, 4), (3, 5), (5, 6), (4, 7)]
+  planned = Case { node_count: 8, links, starts: each([0, 1], [1, 0]) }.planned()
+  first = planned.broadcast[0].sorted_by(call => call.from)
+  expect first == [Call { from: 0, to: 4 }, Call { from: 1, to: 3 }]
+  expect planned.broadcast.size == 3
 }
 
 // The graph whose nodes are linked when `is_link` says so. The lower number comes first.
