@@ -1,5 +1,7 @@
 // What follows from the claims on `plan`. This file is only here for its proofs.
 
+part proofs/shapes
+
 import ./graph { Graph }
 import ./rules { has_item, is_called, sends }
 import ./schedule { Call }
@@ -51,5 +53,24 @@ pub proof fn gathering_is_sound(
     calls.size == rounds[last - round].size and every i, call in calls {
       call.from == rounds[last - round][i].to and call.to == rounds[last - round][i].from
     }
+  }
+}
+
+// One of the usual definitions of a tree. The start may be given more than once.
+pub proof fn no_cycle_makes_a_tree(graph: Graph, starts: [Int]) {
+  require every start in starts { start == starts[0] }
+  require rules.reaches_no_cycle(graph, starts)
+  claim rules.is_tree(graph, starts)
+
+  prove every a: List<Int> {
+    every b: List<Int> {
+      if rules.is_path(graph, starts, a)
+          and rules.is_path(graph, starts, b)
+          and a[a.size - 1] == b[b.size - 1] {
+        a == b
+      }
+    }
+  } by {
+    paths_stay_together(graph, starts, a, b, 1)
   }
 }

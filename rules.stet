@@ -67,8 +67,26 @@ pub spec fn is_path(graph: Graph, starts: [Int], path: [Int]) -> Bool {
     and every i in 1..path.size { graph.has_link(path[i - 1], path[i]) }
 }
 
+pub spec fn is_reachable(graph: Graph, starts: [Int], node: Int) -> Bool {
+  any path: List<Int> { is_path(graph, starts, path) and path[path.size - 1] == node }
+}
+
+// Whether these are three or more different nodes, linked in a ring.
+pub spec fn is_cycle(graph: Graph, ring: [Int]) -> Bool {
+  ring.size >= 3
+    and ring.all_distinct(node => node)
+    and (every i in 1..ring.size { graph.has_link(ring[i - 1], ring[i]) })
+    and graph.has_link(ring[ring.size - 1], ring[0])
+}
+
+pub spec fn reaches_no_cycle(graph: Graph, starts: [Int]) -> Bool {
+  every ring: List<Int> {
+    not (is_cycle(graph, ring) and is_reachable(graph, starts, ring[0]))
+  }
+}
+
 // Whether there's only one path to each node that can be reached. That's so of a tree with one
-// start, and of separate trees with one start each.
+// start, as proved.stet shows, and of separate trees with one start each.
 pub spec fn is_tree(graph: Graph, starts: [Int]) -> Bool {
   every a: List<Int> {
     every b: List<Int> {
