@@ -10,9 +10,12 @@ pub data Call { from: Int, to: Int }
 // once each, with no node sending before it has received or taking part in two calls in a round.
 // It takes time in proportion to the size of the graph and the schedule.
 pub fn is_broadcast(graph: Graph, starts: [Int], rounds: [List<Call>]) -> Bool {
-  claim if result {
-    rules.is_schedule(graph, starts, rounds) and rules.never_repeats(starts, rounds)
-  }
+  claim never panics
+  claim terminates
+  claim result
+    == ((every start in starts { graph.has_node(start) })
+      and rules.is_schedule(graph, starts, rounds)
+      and rules.never_repeats(starts, rounds))
 
   if not starts.all(start => graph.has_node(start)) { return false }
 
@@ -34,6 +37,11 @@ pub fn is_broadcast(graph: Graph, starts: [Int], rounds: [List<Call>]) -> Bool {
           and graph.has_node(calls[i].to)
           and last_busy[calls[i].from] == round
           and last_busy[calls[i].to] == round
+      }
+
+      invariant every node, busy in last_busy {
+        busy < round
+          or (busy == round and any i in 0..at { calls[i].from == node or calls[i].to == node })
       }
 
       // The receiver's links are searched, since the sender may be a hub that makes many calls.
