@@ -67,20 +67,23 @@ pub fn Branches.by_urgency(self, forest: Forest) -> List<Int> {
 fn scattered(node: Int) -> u64 { u64(node) *% 0x9e37_79b9_7f4a_7c15 }
 
 pub spec fn Branches.measures(self, graph: Graph, forest: Forest) -> Bool {
-  count = forest.depth.size
-  graph.neighbors.size == count
-    and @longest_first.size == count
-    and @need.size == count
-    and @hangs.size == count
-    and every node in forest.order {
-      is_measured(forest, @longest_first[node], @need, node)
-        and @hangs[node] == is_hanging(graph, forest, @hangs, node)
-    }
+  @knows_needs(forest)
+    and graph.neighbors.size == forest.depth.size
+    and @hangs.size == forest.depth.size
+    and every node in forest.order { @hangs[node] == is_hanging(graph, forest, @hangs, node) }
+}
+
+pub spec fn Branches.knows_needs(self, forest: Forest) -> Bool {
+  @longest_first.size == forest.depth.size
+    and @need.size == forest.depth.size
+    and every node in forest.order { is_measured(forest, @longest_first[node], @need, node) }
 }
 
 spec fn is_measured(forest: Forest, children: [Int], need: [Int], node: Int) -> Bool {
   0 <= node < need.size
+    and need.size == forest.depth.size
     and are_children(children, node, forest.parent)
+    and (every child in forest.children[node] { children.has(child) })
     and is_longest_first(children, need)
     and takes_rounds(children, need, need[node])
 }

@@ -104,7 +104,7 @@ spec fn is_family(depth: [Int], parent: [Int], children: [List<Int>]) -> Bool {
     and children.size == depth.size
     and (every node, above in parent {
       if depth[node] > 0 {
-        0 <= above < depth.size and depth[above] == depth[node] - 1
+        0 <= above < depth.size and depth[above] == depth[node] - 1 and children[above].has(node)
       } else {
         above == -1
       }

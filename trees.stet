@@ -16,23 +16,61 @@ pub fn are_all_trees(forest: Forest, branches: Branches) -> Bool {
 
 // As soon as a node has the item, it calls one child in each round.
 pub fn serve_longest_first(forest: Forest, branches: Branches) -> List<List<Call>> {
+  proved require branches.knows_needs(forest)
+  claim never panics
+  claim terminates
   claim is_need_of_a_start(forest, branches, result.size)
+  claim every graph: Graph {
+    every starts: List<Int> {
+      if forest.spans(graph, starts) {
+        rules.is_schedule(graph, starts, result) and rules.never_repeats(starts, result)
+      }
+    }
+  }
 
   var round_count = 0
-  for node in forest.order {
+  for at, node in forest.order {
     invariant is_need_of_a_start(forest, branches, round_count)
+    invariant every i in 0..at {
+      forest.depth[forest.order[i]] > 0 or branches.need[forest.order[i]] <= round_count
+    }
 
     if forest.is_start(node) { round_count = max(round_count, branches.need[node]) }
   }
 
   var rounds = List.filled(round_count, List<Call>())
   var first_free_round = List.filled(forest.depth.size, 0)
-  for node in forest.order {
+  for at, node in forest.order {
+    invariant records(forest, branches, first_free_round, rounds)
+    invariant every other, round in first_free_round {
+      (round > 0) == forest.order[..at].has(forest.parent[other])
+    }
+
+    prove forest.depth[node] == 0 or forest.order[..at].has(forest.parent[node])
     for turn, child in branches.longest_first[node] {
+      invariant records(forest, branches, first_free_round, rounds)
+      invariant every other, round in first_free_round {
+        (round > 0)
+          == (forest.order[..at].has(forest.parent[other])
+            or branches.longest_first[node][..turn].has(other))
+      }
+
+      prove first_free_round[child] == 0
+      prove not forest.order[..at].has(child)
       round = first_free_round[node] + turn
       rounds[round].push(Call { from: node, to: child })
       first_free_round[child] = round + 1
     }
+  }
+
+  prove every graph: Graph {
+    every starts: List<Int> {
+      if forest.spans(graph, starts) {
+        rules.is_schedule(graph, starts, rounds) and rules.never_repeats(starts, rounds)
+      }
+    }
+  } by {
+    keeps_the_rules(graph, starts, forest, branches, first_free_round, rounds)
   }
 
   rounds
