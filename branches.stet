@@ -53,6 +53,8 @@ pub fn rounds_to_serve(children: [Int], need: [Int]) -> Int {
 // The reachable nodes, beginning with those that have most beyond them: first by the rounds that
 // their branches need, and then by the nodes that they hold.
 pub fn Branches.by_urgency(self, forest: Forest) -> List<Int> {
+  claim is_permutation(result, forest.order)
+
   var sizes = List.filled(@need.size, 0)
   for node in reverse forest.order {
     sizes[node] = 1 + forest.children[node].sum(child => sizes[child])

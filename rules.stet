@@ -59,6 +59,23 @@ pub spec fn is_schedule(graph: Graph, starts: [Int], rounds: [List<Call>]) -> Bo
     and leaves_nobody_out(graph, starts, rounds)
 }
 
+// Whether these calls could be made together once the first `done` rounds are over, with none
+// wasted.
+pub spec fn can_follow(
+  graph: Graph,
+  starts: [Int],
+  rounds: [List<Call>],
+  done: Int,
+  calls: [Call],
+) -> Bool {
+  every i, call in calls {
+    graph.has_link(call.to, call.from)
+      and has_item(starts, rounds, done, call.from)
+      and not has_item(starts, rounds, done, call.to)
+      and every j in 0..i { are_apart(call, calls[j]) }
+  }
+}
+
 // Whether these nodes lead along links from a start, without coming to any node twice.
 pub spec fn is_path(graph: Graph, starts: [Int], path: [Int]) -> Bool {
   path.size > 0
