@@ -10,11 +10,15 @@ import ./schedule { Call }
 
 // The number of nodes that have the item can at most double in a round.
 pub fn by_doubling(forest: Forest) -> Int {
+  claim never panics
+  claim terminates
   claim is_doubling_bound(forest, result)
 
   var informed = forest.order.count(node => forest.is_start(node)), rounds = 0
   while informed < forest.order.size {
     invariant informed == doubled(forest, rounds) and is_doubling_bound(forest, rounds)
+    invariant forest.order.is_empty() or rounds < informed
+    decreases forest.order.size - informed
 
     informed *= 2
     rounds += 1
@@ -26,12 +30,15 @@ pub fn by_doubling(forest: Forest) -> Int {
 // The item takes a round for each link on its way to a node, and only then can that node begin on
 // the trees that hang from it, which nobody else can serve. On a tree with one start this is exact.
 pub fn by_bottleneck(forest: Forest, branches: Branches) -> Int {
+  proved require branches.knows_needs(forest) and branches.hangs.size == forest.depth.size
+  claim never panics
   claim is_bottleneck_bound(forest, branches, result)
   claim result >= 0
     and every node in forest.order { leaves_time_for(forest, branches, node, result) }
 
   var rounds = 0
   for node in forest.order {
+    prove every child in branches.longest_first[node] { forest.order.has(child) }
     hanging = branches.longest_first[node].filter(child => branches.hangs[child])
     rounds = max(rounds, forest.depth[node] + rounds_to_serve(hanging, branches.need))
   }

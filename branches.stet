@@ -1,7 +1,9 @@
 // Measures what lies beyond each node of the forest. A node's branch is that node and all that
 // descend from it.
 
-import ./forest { Forest, are_children }
+part proofs/branches
+
+import ./forest { Forest, are_children, branch_adds_up }
 import ./graph { Graph }
 
 // Each list has an item for every node of the graph.
@@ -16,6 +18,8 @@ pub type Branches {
 
 pub fn Branches.measure(graph: Graph, forest: Forest) -> Branches {
   proved require forest.depth.size == graph.node_count()
+  claim never panics
+  claim terminates
   claim result.measures(graph, forest)
 
   var longest_first = List.filled(graph.node_count(), List<Int>())
@@ -31,6 +35,8 @@ pub fn Branches.measure(graph: Graph, forest: Forest) -> Branches {
     }
 
     longest_first[node] = forest.children[node].sorted_by(child => -need[child])
+    prove every child in longest_first[node] { forest.order[at + 1..].has(child) }
+    proof needs_less_than_its_size(forest, node, longest_first[node], need)
     need[node] = rounds_to_serve(longest_first[node], need)
     hangs[node] = not forest.is_start(node) and graph.neighbors[node].all(neighbor => {
       neighbor == forest.parent[node] or (forest.parent[neighbor] == node and hangs[neighbor])
@@ -42,6 +48,8 @@ pub fn Branches.measure(graph: Graph, forest: Forest) -> Branches {
 
 // The rounds until the last branch is finished, when a node calls these children in turn.
 pub fn rounds_to_serve(children: [Int], need: [Int]) -> Int {
+  proved require every child in children { 0 <= child < need.size and need[child] < need.size }
+  claim never panics
   claim takes_rounds(children, need, result)
 
   var rounds = 0
@@ -53,10 +61,25 @@ pub fn rounds_to_serve(children: [Int], need: [Int]) -> Int {
 // The reachable nodes, beginning with those that have most beyond them: first by the rounds that
 // their branches need, and then by the nodes that they hold.
 pub fn Branches.by_urgency(self, forest: Forest) -> List<Int> {
+  proved require @knows_needs(forest)
+  claim never panics
   claim is_permutation(result, forest.order)
+  claim every i in 0..result.size {
+    every j in 0..i { not @is_more_urgent(forest, result[i], result[j]) }
+  }
 
   var sizes = List.filled(@need.size, 0)
-  for node in reverse forest.order {
+  for at, node in reverse forest.order {
+    invariant every i in at..forest.order.size {
+      sizes[forest.order[i]] == forest.branch_size(forest.order[i])
+    }
+
+    prove every child in forest.children[node] {
+      forest.order[at + 1..].has(child) and sizes[child] == forest.branch_size(child)
+    }
+
+    proof branch_adds_up(forest, node, forest.children[node])
+    prove 1 + forest.children[node].sum(child => sizes[child]) == forest.branch_size(node)
     sizes[node] = 1 + forest.children[node].sum(child => sizes[child])
   }
 
@@ -67,6 +90,13 @@ pub fn Branches.by_urgency(self, forest: Forest) -> List<Int> {
 // the hub of a wheel would work its way along the rim, calling nodes that were about to hear
 // anyway. The factor is 2^64 divided by the golden ratio.
 fn scattered(node: Int) -> u64 { u64(node) *% 0x9e37_79b9_7f4a_7c15 }
+
+pub spec fn Branches.is_more_urgent(self, forest: Forest, a: Int, b: Int) -> Bool {
+  need_of_a = @need.get(a) else 0
+  need_of_b = @need.get(b) else 0
+  need_of_a > need_of_b
+    or (need_of_a == need_of_b and forest.branch_size(a) > forest.branch_size(b))
+}
 
 pub spec fn Branches.measures(self, graph: Graph, forest: Forest) -> Bool {
   @knows_needs(forest)
@@ -88,6 +118,7 @@ spec fn is_measured(forest: Forest, children: [Int], need: [Int], node: Int) -> 
     and (every child in forest.children[node] { children.has(child) })
     and is_longest_first(children, need)
     and takes_rounds(children, need, need[node])
+    and need[node] < forest.branch_size(node)
 }
 
 pub spec fn is_longest_first(children: [Int], need: [Int]) -> Bool {

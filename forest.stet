@@ -17,6 +17,8 @@ pub type Forest {
 
 pub fn Forest.grow(graph: Graph, starts: [Int]) -> Forest {
   require starts.all(start => graph.has_node(start))
+  claim never panics
+  claim terminates
   claim result.spans(graph, starts)
 
   var order = List<Int>()
@@ -39,7 +41,9 @@ pub fn Forest.grow(graph: Graph, starts: [Int]) -> Forest {
     invariant is_nearest_first(order, depth) and is_family(depth, parent, children)
 
     invariant at == order.size or every other in order { depth[other] <= depth[order[at]] + 1 }
+    decreases graph.node_count() - at
 
+    proof pigeonhole_in_range(order, node => node, 0, graph.node_count())
     node = order[at]
     for seen, neighbor in graph.neighbors[node] {
       invariant at < order.size and order[at] == node
@@ -88,6 +92,25 @@ pub spec fn Forest.spans(self, graph: Graph, starts: [Int]) -> Bool {
   is_rooted(graph, starts, @depth, @parent) and every node, links in @depth {
     if links >= 0 { is_near_all(graph.neighbors[node], @depth, links) }
   }
+}
+
+// The node's forebear at that depth, or the node itself if it's no deeper.
+pub spec fn Forest.ancestor(self, node: Int, level: Int) -> Int {
+  decreases @depth.get(node) else 0
+
+  if @depth.get(node) is some(links) and links > max(level, 0) {
+    @ancestor(@parent[node], level)
+  } else {
+    node
+  }
+}
+
+// The number of nodes that descend from this one, counting itself.
+pub spec fn Forest.branch_size(self, node: Int) -> Int {
+  claim 0 <= result <= @depth.size
+
+  level = @depth.get(node) else return 0
+  range_list(0, @depth.size).count(other => @ancestor(other, level) == node)
 }
 
 // `order` has each node that has a depth, once, and the shallower ones come first.

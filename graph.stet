@@ -20,6 +20,8 @@ pub type Graph { pub readonly neighbors: List<List<Int>> }
 // A link may be given more than once, in either direction. One from a node to itself is no use to
 // a schedule, and is left out.
 pub fn Graph.new(node_count: Size, links: [(Int, Int)]) -> Graph fails NoSuchNode {
+  claim never panics
+  claim terminates
   claim succeeds == every link in links { 0 <= link.0 < node_count and 0 <= link.1 < node_count }
   claim if succeeds { result.node_count() == node_count }
   claim if succeeds {

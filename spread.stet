@@ -29,6 +29,8 @@ pub data Plan {
 
 // Plans how to spread an item from `starts`, the nodes that have it, to all that they can reach.
 pub fn plan(graph: Graph, starts: [Int]) -> Plan fails NoSuchNode {
+  claim never panics
+  claim terminates
   claim succeeds == every start in starts { graph.has_node(start) }
   claim if succeeds {
     rules.is_schedule(graph, starts, result.broadcast)

@@ -11,6 +11,10 @@ import ./schedule { Call }
 // Whether all that can be reached is trees that hang from the starts, so that no node has a choice
 // of whom to hear from.
 pub fn are_all_trees(forest: Forest, branches: Branches) -> Bool {
+  proved require branches.hangs.size == forest.depth.size
+  claim never panics
+  claim result == every node in forest.order { forest.depth[node] == 0 or branches.hangs[node] }
+
   forest.order.all(node => forest.is_start(node) or branches.hangs[node])
 }
 

@@ -1,4 +1,4 @@
-// Why the forest has just the nodes that a schedule gives the item to.
+// Why the forest has just the nodes that a schedule gives the item to, and how its branches add up.
 
 part of forest
 
@@ -50,4 +50,63 @@ pub proof fn reaches_the_served(graph: Graph, starts: [Int], forest: Forest, rou
   } by {
     is_served(graph, starts, forest, rounds, node)
   }
+}
+
+proof fn descends_through_a_child(forest: Forest, node: Int, level: Int) {
+  require 0 <= node < forest.depth.size, level >= 0
+  decreases forest.depth[node] + 1
+
+  spec below = forest.ancestor(node, level + 1)
+  claim if forest.depth[node] > level {
+    0 <= below < forest.depth.size
+      and forest.depth[below] == level + 1
+      and forest.parent[below] == forest.ancestor(node, level)
+  } else {
+    below == node and forest.ancestor(node, level) == node
+  }
+
+  if forest.depth[node] > level + 1 { descends_through_a_child(forest, forest.parent[node], level) }
+}
+
+proof fn branches_are_apart(forest: Forest, level: Int, tops: [Int]) {
+  require tops.all_distinct(top => top), every top in tops { forest.depth.get(top) == level }
+  decreases tops.size
+
+  spec nodes = range_list(0, forest.depth.size)
+  claim tops.sum(top => forest.branch_size(top))
+    == nodes.count(node => tops.has(forest.ancestor(node, level)))
+
+  if tops.last() is some(last) {
+    spec rest = tops[..tops.size - 1]
+    branches_are_apart(forest, level, rest)
+    prove nodes.count(node => tops.has(forest.ancestor(node, level)))
+      == nodes.count(node => rest.has(forest.ancestor(node, level)))
+        + nodes.count(node => forest.ancestor(node, level) == last)
+  }
+}
+
+// `children` is the node's children, in any order.
+pub proof fn branch_adds_up(forest: Forest, node: Int, children: [Int]) {
+  require 0 <= node < forest.depth.size,
+    forest.depth[node] >= 0,
+    are_children(children, node, forest.parent)
+  require every child in forest.children[node] { children.has(child) }
+  claim forest.branch_size(node) == 1 + children.sum(child => forest.branch_size(child))
+
+  spec level = forest.depth[node]
+  spec nodes = range_list(0, forest.depth.size)
+  branches_are_apart(forest, level + 1, children)
+  prove every other in nodes {
+    children.has(forest.ancestor(other, level + 1))
+      == (other != node and forest.ancestor(other, level) == node)
+  } by {
+    descends_through_a_child(forest, other, level)
+  }
+
+  count_differs_at(
+    nodes,
+    node,
+    other => forest.ancestor(other, level) == node,
+    other => children.has(forest.ancestor(other, level + 1)),
+  )
 }
