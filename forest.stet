@@ -79,6 +79,8 @@ pub fn Forest.unreached(self) -> List<Int> {
     result.has(node) == (0 <= node < @depth.size and not @reaches(node))
   }
 
+  claim every i in 1..result.size { result[i - 1] < result[i] }
+
   var nodes = List<Int>()
   for node in 0..@depth.size {
     if not @reaches(node) { nodes.push(node) }

@@ -4,7 +4,7 @@ pub module
 
 import ./bounds
 import ./branches { Branches }
-import ./forest { Forest, reaches_the_served }
+import ./forest { Forest, reaches_the_reachable, reaches_the_served }
 import ./graph as graphs
 import ./matching
 import ./rules
@@ -44,6 +44,16 @@ pub fn plan(graph: Graph, starts: [Int]) -> Plan fails NoSuchNode {
     }
   }
 
+  claim if succeeds {
+    every node in 0..graph.node_count() {
+      result.unreached.has(node) != rules.is_reachable(graph, starts, node)
+    }
+  }
+
+  claim if succeeds {
+    every i in 1..result.unreached.size { result.unreached[i - 1] < result.unreached[i] }
+  }
+
   claim if succeeds { rules.is_reversal(result.broadcast, result.gather) }
   claim if succeeds {
     every rival: List<List<Call>> {
@@ -70,6 +80,11 @@ pub fn plan(graph: Graph, starts: [Int]) -> Plan fails NoSuchNode {
 
   if not schedule.is_broadcast(graph, starts, broadcast) { panic("the schedule breaks a rule") }
   proof reaches_the_served(graph, starts, forest, broadcast)
+  prove every node, links in forest.depth {
+    (links >= 0) == rules.is_reachable(graph, starts, node)
+  } by {
+    reaches_the_reachable(graph, starts, forest, node)
+  }
 
   lower_bound = max(bounds.by_doubling(forest), bounds.by_bottleneck(forest, branches))
   prove every rival: List<List<Call>> {

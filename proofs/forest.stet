@@ -52,6 +52,43 @@ pub proof fn reaches_the_served(graph: Graph, starts: [Int], forest: Forest, rou
   }
 }
 
+// The forest's path to a node, which begins at a start.
+pub spec fn Forest.path_to(self, node: Int) -> List<Int> {
+  decreases @depth.get(node) else 0
+  claim if @depth.get(node) is some(links) and links >= 0 {
+    result.size == links + 1
+      and result[links] == node
+      and (every i, step in result { 0 <= step < @depth.size and @depth[step] == i })
+      and every i in 1..result.size { @parent[result[i]] == result[i - 1] }
+  }
+
+  if @depth.get(node) is some(links) and links > 0 {
+    @path_to(@parent[node]) + [node]
+  } else {
+    [node]
+  }
+}
+
+proof fn path_stays_in_forest(graph: Graph, starts: [Int], forest: Forest, path: [Int]) {
+  require forest.spans(graph, starts), rules.is_path(graph, starts, path)
+  claim every node in path { 0 <= node < forest.depth.size and forest.depth[node] >= 0 }
+}
+
+pub proof fn reaches_the_reachable(graph: Graph, starts: [Int], forest: Forest, node: Int) {
+  require forest.spans(graph, starts), 0 <= node < forest.depth.size
+  claim (forest.depth[node] >= 0) == rules.is_reachable(graph, starts, node)
+
+  if forest.depth[node] >= 0 {
+    prove rules.is_path(graph, starts, forest.path_to(node))
+  } else {
+    prove every path: List<Int> {
+      if rules.is_path(graph, starts, path) { path[path.size - 1] != node }
+    } by {
+      path_stays_in_forest(graph, starts, forest, path)
+    }
+  }
+}
+
 proof fn descends_through_a_child(forest: Forest, node: Int, level: Int) {
   require 0 <= node < forest.depth.size, level >= 0
   decreases forest.depth[node] + 1

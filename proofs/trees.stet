@@ -3,31 +3,14 @@
 
 part of trees
 
-// The forest's path to a node, which begins at a start.
-spec fn path_to(forest: Forest, node: Int) -> List<Int> {
-  decreases forest.depth.get(node) else 0
-  claim if forest.depth.get(node) is some(links) and links >= 0 {
-    result.size == links + 1
-      and result[links] == node
-      and (every i, step in result { 0 <= step < forest.depth.size and forest.depth[step] == i })
-      and every i in 1..result.size { forest.parent[result[i]] == result[i - 1] }
-  }
-
-  if forest.depth.get(node) is some(links) and links > 0 {
-    path_to(forest, forest.parent[node]) + [node]
-  } else {
-    [node]
-  }
-}
-
 // Any other link would be a second way to reach its deeper end.
 proof fn links_parent_to_child(graph: Graph, starts: [Int], forest: Forest, near: Int, far: Int) {
   require forest.spans(graph, starts), rules.is_tree(graph, starts)
   require graph.has_link(near, far), 0 <= forest.depth[near] <= forest.depth[far]
   claim forest.parent[far] == near
 
-  spec direct = path_to(forest, far)
-  spec detour = path_to(forest, near) + [far]
+  spec direct = forest.path_to(far)
+  spec detour = forest.path_to(near) + [far]
   prove rules.is_path(graph, starts, direct)
   prove rules.is_path(graph, starts, detour)
   prove direct == detour  // Both end at `far`, and a tree has only one such path.
