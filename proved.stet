@@ -2,6 +2,7 @@
 
 part proofs/shapes
 
+import ./forest { Forest, reaches_the_reachable }
 import ./graph { Graph }
 import ./rules { has_item, is_called, sends }
 import ./schedule { Call }
@@ -72,5 +73,34 @@ pub proof fn no_cycle_makes_a_tree(graph: Graph, starts: [Int]) {
     }
   } by {
     paths_stay_together(graph, starts, a, b, 1)
+  }
+}
+
+// The other usual definition: it's connected, and has one link fewer than it has nodes. This goes
+// all the way from the user's links to the plan, so it doesn't rest on what `is_tree` says.
+pub proof fn a_tree_gets_the_fewest_rounds(
+  node_count: Size,
+  links: [(Int, Int)],
+  start: Int,
+  rival: List<List<Call>>,
+) {
+  require links.size == node_count - 1, 0 <= start < node_count
+  require every link in links { 0 <= link.0 < node_count and 0 <= link.1 < node_count }
+
+  spec tree = Graph.new(node_count, links)
+  spec plan = spread.plan(tree, [start])
+
+  // The proof needs the forest that `plan` grew. That call returns unless memory runs out.
+  claim if Forest.grow(tree, [start]) returns _ and plan.unreached.is_empty() {
+    if rules.is_schedule(tree, [start], rival) { plan.broadcast.size <= rival.size }
+  }
+
+  if Forest.grow(tree, [start]) returns forest and plan.unreached.is_empty() {
+    prove every node, depth in forest.depth { depth >= 0 } by {
+      reaches_the_reachable(tree, [start], forest, node)
+    }
+
+    forest_has_every_link(tree, links, start, forest)
+    forest_is_a_tree(tree, [start], forest)
   }
 }

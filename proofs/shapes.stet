@@ -13,7 +13,7 @@ proof fn paths_stay_together(graph: Graph, starts: [Int], a: List<Int>, b: List<
   claim a == b
 
   if shared == a.size or shared == b.size {
-    prove a.size == b.size
+    prove a.size == b.size  // Otherwise the longer one would come to the last node twice.
   } else if a[shared] == b[shared] {
     paths_stay_together(graph, starts, a, b, shared + 1)
   } else {
@@ -51,4 +51,70 @@ proof fn closes_a_cycle(
   }
 
   claim rules.is_cycle(graph, a[shared - 1..out + 1] + b[shared..back].reversed())
+}
+
+spec fn is_all_forest(graph: Graph, forest: Forest) -> Bool {
+  forest.parent.size == graph.neighbors.size and every node, neighbors in graph.neighbors {
+    every neighbor in neighbors {
+      forest.parent[node] == neighbor or forest.parent[neighbor] == node
+    }
+  }
+}
+
+// Where `links` has the link between a node and its parent.
+spec fn place_of_link(links: [(Int, Int)], forest: Forest, node: Int) -> Int {
+  above = forest.parent.get(node) else return -1
+  links.find_where(link => link == (node, above) or link == (above, node)) else -1
+}
+
+// Each node but the start uses a different link to reach its parent, which leaves none over.
+proof fn forest_has_every_link(graph: Graph, links: [(Int, Int)], start: Int, forest: Forest) {
+  require forest.spans(graph, [start]), every depth in forest.depth { depth >= 0 }
+  require links.size == graph.neighbors.size - 1
+  require every node, neighbors in graph.neighbors {
+    every neighbor in neighbors { links.has((node, neighbor)) or links.has((neighbor, node)) }
+  }
+
+  claim is_all_forest(graph, forest)
+
+  spec others = range_list(0, graph.neighbors.size).without(start)
+  prove every node in others {
+    at = place_of_link(links, forest, node)
+    forest.depth[node] > 0
+      and 0 <= at < links.size
+      and (links[at] == (node, forest.parent[node]) or links[at] == (forest.parent[node], node))
+  }
+
+  pigeonhole_in_range(others, node => place_of_link(links, forest, node), 0, links.size)
+  prove every at, link in links {
+    forest.parent.get(link.0) == link.1 or forest.parent.get(link.1) == link.0
+  } by {
+    prove any node in others { place_of_link(links, forest, node) == at }
+  }
+}
+
+// A path can't turn back to a parent, since that's where it came from.
+proof fn path_goes_down(graph: Graph, starts: [Int], forest: Forest, path: [Int]) {
+  require forest.spans(graph, starts),
+    is_all_forest(graph, forest),
+    rules.is_path(graph, starts, path)
+  decreases path.size
+  claim path == forest.path_to(path[path.size - 1])
+    and forest.depth.get(path[path.size - 1]) == path.size - 1
+
+  if path.size > 1 {
+    path_goes_down(graph, starts, forest, path[..path.size - 1])
+    prove forest.parent[path[path.size - 1]] == path[path.size - 2]
+  }
+}
+
+proof fn forest_is_a_tree(graph: Graph, starts: [Int], forest: Forest) {
+  require forest.spans(graph, starts), is_all_forest(graph, forest)
+  claim rules.is_tree(graph, starts)
+
+  prove every path: List<Int> {
+    if rules.is_path(graph, starts, path) { path == forest.path_to(path[path.size - 1]) }
+  } by {
+    path_goes_down(graph, starts, forest, path)
+  }
 }
