@@ -7,7 +7,7 @@
 // The work is driven by the senders, since a hub may keep a great many receivers waiting for a
 // great many rounds. A sender either makes a call in a round or has no one left to call after it.
 
-part proofs/offers, proofs/rounds, proofs/search
+part proofs/floors, proofs/offers, proofs/rounds, proofs/search
 
 import ./graph { Graph }
 import ./rules { has_item, is_called }
@@ -43,6 +43,7 @@ pub fn match_rounds(graph: Graph, starts: [Int], by_urgency: [Int]) -> List<List
   claim terminates
   claim rules.is_schedule(graph, starts, result) and rules.never_repeats(starts, result)
   claim every calls in result { not calls.is_empty() }
+  claim favors(graph, starts, result, by_urgency)
 
   var matcher = Matcher { nodes: List.filled(graph.node_count(), Node {}) }
   for rank, node in reverse by_urgency {
@@ -66,7 +67,7 @@ pub fn match_rounds(graph: Graph, starts: [Int], by_urgency: [Int]) -> List<List
   var rounds = List<List<Call>>()
   loop {
     invariant matcher.mirrors(graph, by_urgency, []) and has_served(matcher.nodes, starts, rounds)
-    invariant keeps_the_rules(graph, starts, rounds)
+    invariant keeps_the_rules(graph, starts, rounds) and favors(graph, starts, rounds, by_urgency)
     decreases matcher.nodes.count(node => not node.is_served)
 
     spec first = matcher
@@ -76,6 +77,7 @@ pub fn match_rounds(graph: Graph, starts: [Int], by_urgency: [Int]) -> List<List
     calls = matcher.end_round()
     proof round_is_sound(graph, starts, by_urgency, rounds, first, matched, matcher, calls)
     if calls.is_empty() { return rounds }
+    proof round_is_best(graph, starts, by_urgency, rounds, first, matched, matcher, calls)
 
     spec ended = matcher
     for at, call in calls {
@@ -112,22 +114,27 @@ fn Matcher.match_senders(edit self, by_urgency: [Int]) {
   claim terminates
   claim identical(@senders, old @senders) and (old self).round(by_urgency).is_midway(@nodes)
   claim leaves_nobody_idle(@nodes, by_urgency)
+  claim any floors: Floors { (old self).round(by_urgency).is_explained(@nodes, floors) }
 
   spec round = @round(by_urgency)
   var offers = Heap<Offer>()
   for at in 0..@senders.size {
-    invariant round.has_asked(@nodes, offers.items(), at)
+    invariant round.has_asked(@nodes, offers.items(), at) and come_from(offers.items(), 0)
 
     if @next_offer(@senders[at], by_urgency) is some(offer) { offers.push(offer, is_more_urgent) }
   }
 
+  spec var floors = Floors { latest: 0, of: @nodes.map(_ => 0) }
   var free_senders = offers.size
   while free_senders > 0 and offers.pop(is_more_urgent) is some(offer) {
     invariant round.is_offering(@nodes, offers.items(), -1)
     invariant free_senders >= round.count_free(@nodes)
+    invariant round.has_floors(@nodes, floors) and come_from(offers.items(), floors.latest)
     decreases round.ranks_left(offers.items())
 
     prove round.is_offering(@nodes, offers.items(), offer.sender) and round.is_offer(@nodes, offer)
+    proof after_popping(round, @nodes, offers.items(), offer, floors)
+    spec floors = floors.raised(@nodes, offer.rank)
 
     // Once one of a sender's neighbors has been turned down, it's of no use to the others.
     if @nodes[offer.sender].is_searched { continue }
@@ -140,7 +147,9 @@ fn Matcher.match_senders(edit self, by_urgency: [Int]) {
       }
 
       proof after_serving(round, before, @nodes, offers.items(), offer)
+      spec searched = @nodes
       @nodes[receiver].is_served = true
+      prove identical(@nodes, with_served(searched, receiver))
       free_senders -= 1
     }
 
@@ -153,6 +162,8 @@ fn Matcher.match_senders(edit self, by_urgency: [Int]) {
       proof after_pushing(round, @nodes, others, later, offers.items())
     }
   }
+
+  proof after_the_last_offer(round, @nodes, offers.items(), floors)
 }
 
 fn is_more_urgent(a: Offer, b: Offer) -> Bool { a.rank < b.rank }
@@ -268,4 +279,11 @@ pub spec fn ranks_the_reachable(graph: Graph, starts: [Int], by_urgency: [Int]) 
     and every node in by_urgency {
       graph.has_node(node) and every neighbor in graph.neighbors[node] { by_urgency.has(neighbor) }
     }
+}
+
+// However many of the most urgent nodes you count, no round could have called more of them.
+pub spec fn favors(graph: Graph, starts: [Int], rounds: [List<Call>], by_urgency: [Int]) -> Bool {
+  every count in 0..=by_urgency.size {
+    rules.serves_most(graph, starts, rounds, by_urgency[..count])
+  }
 }

@@ -76,6 +76,21 @@ pub spec fn can_follow(
   }
 }
 
+pub spec fn count_called(calls: [Call], wanted: [Int]) -> Int {
+  calls.count(call => wanted.has(call.to))
+}
+
+// Whether each round calls as many of the `wanted` nodes as any round could in its place.
+pub spec fn serves_most(graph: Graph, starts: [Int], rounds: [List<Call>], wanted: [Int]) -> Bool {
+  every round, calls in rounds {
+    every rival: List<Call> {
+      if can_follow(graph, starts, rounds, round, rival) {
+        count_called(rival, wanted) <= count_called(calls, wanted)
+      }
+    }
+  }
+}
+
 // Whether these nodes lead along links from a start, without coming to any node twice.
 pub spec fn is_path(graph: Graph, starts: [Int], path: [Int]) -> Bool {
   path.size > 0

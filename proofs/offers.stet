@@ -153,6 +153,8 @@ spec fn Round.has_asked(self, nodes: [Node], offers: [Offer], count: Int) -> Boo
 
 // `spare` is the sender whose offer has been taken from the heap, or else -1.
 spec fn Round.is_offering(self, nodes: [Node], offers: [Offer], spare: Int) -> Bool {
+  opaque
+
   @is_midway(nodes) and @has_offers(nodes, offers, @senders, spare)
 }
 
@@ -193,6 +195,7 @@ proof fn after_failing(round: Round, before: [Node], after: [Node], offers: [Off
     round.is_offer(before, offer)
   require has_searched_for(round.by_urgency[offer.rank], before, after, false)
   claim round.is_offering(after, offers, -1) and round.count_free(after) == round.count_free(before)
+  claim round.keeps_floors(before, after, offer.rank)
 }
 
 proof fn after_serving(
@@ -210,6 +213,7 @@ proof fn after_serving(
   spec after = with_served(searched, round.by_urgency[offer.rank])
   claim round.is_offering(after, offers, offer.sender) and round.is_offer(after, offer)
   claim round.count_free(after) < round.count_free(before)
+  claim round.keeps_floors(before, after, offer.rank)
 
   prove every node in 0..after.size { is_callee(after, node) == is_callee(searched, node) }
   prove every node in after {
@@ -237,6 +241,7 @@ proof fn after_offering(
   claim round.is_offering(after, offers, if next is none { -1 } else { offer.sender })
   claim if next is some(later) { later.rank > offer.rank and round.is_offer(after, later) }
   claim round.count_free(after) == round.count_free(before)
+  claim round.keeps_floors(before, after, offer.rank)
 }
 
 proof fn after_pushing(
