@@ -5,6 +5,8 @@ part proofs/branches
 
 import ./forest { Forest, are_children, branch_adds_up }
 import ./graph { Graph }
+import ./rules
+import ./schedule { Call }
 
 // Each list has an item for every node of the graph.
 pub type Branches {
@@ -96,6 +98,36 @@ pub spec fn Branches.is_more_urgent(self, forest: Forest, a: Int, b: Int) -> Boo
   need_of_b = @need.get(b) else 0
   need_of_a > need_of_b
     or (need_of_a == need_of_b and forest.branch_size(a) > forest.branch_size(b))
+}
+
+// The reachable nodes that are at least as urgent as a branch of that need and size.
+pub spec fn Branches.as_urgent_as(self, forest: Forest, need: Int, size: Int) -> List<Int> {
+  forest.order.filter(node => {
+    own = @need.get(node) else 0
+    own > need or (own == need and forest.branch_size(node) >= size)
+  })
+}
+
+// Wherever you draw the line, each round calls as many of the nodes above it as any round could.
+// Where all the branches hang, size doesn't count.
+pub spec fn Branches.are_favored(
+  self,
+  graph: Graph,
+  starts: [Int],
+  forest: Forest,
+  rounds: [List<Call>],
+) -> Bool {
+  every need: Int {
+    every size: Int {
+      if size == 0 or not @all_hang(forest) {
+        rules.serves_most(graph, starts, rounds, @as_urgent_as(forest, need, size))
+      }
+    }
+  }
+}
+
+pub spec fn Branches.all_hang(self, forest: Forest) -> Bool {
+  every node in forest.order { forest.depth[node] == 0 or @hangs.get(node) == true }
 }
 
 pub spec fn Branches.measures(self, graph: Graph, forest: Forest) -> Bool {

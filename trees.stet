@@ -13,7 +13,7 @@ import ./schedule { Call }
 pub fn are_all_trees(forest: Forest, branches: Branches) -> Bool {
   proved require branches.hangs.size == forest.depth.size
   claim never panics
-  claim result == every node in forest.order { forest.depth[node] == 0 or branches.hangs[node] }
+  claim result == branches.all_hang(forest)
 
   forest.order.all(node => forest.is_start(node) or branches.hangs[node])
 }
@@ -24,13 +24,8 @@ pub fn serve_longest_first(forest: Forest, branches: Branches) -> List<List<Call
   claim never panics
   claim terminates
   claim is_need_of_a_start(forest, branches, result.size)
-  claim every graph: Graph {
-    every starts: List<Int> {
-      if forest.spans(graph, starts) {
-        rules.is_schedule(graph, starts, result) and rules.never_repeats(starts, result)
-      }
-    }
-  }
+  claim every calls in result { not calls.is_empty() }
+  claim suits_its_graph(forest, branches, result)
 
   var round_count = 0
   for at, node in forest.order {
@@ -67,21 +62,27 @@ pub fn serve_longest_first(forest: Forest, branches: Branches) -> List<List<Call
     }
   }
 
-  prove every graph: Graph {
-    every starts: List<Int> {
-      if forest.spans(graph, starts) {
-        rules.is_schedule(graph, starts, rounds) and rules.never_repeats(starts, rounds)
-      }
-    }
-  } by {
-    keeps_the_rules(graph, starts, forest, branches, first_free_round, rounds)
-  }
-
+  proof no_round_is_empty(forest, branches, first_free_round, rounds)
+  proof finished_schedule_suits(forest, branches, first_free_round, rounds)
   rounds
 }
 
 spec fn is_need_of_a_start(forest: Forest, branches: Branches, rounds: Int) -> Bool {
   rounds == 0 or any node in forest.order {
     forest.depth[node] == 0 and branches.need.get(node) == rounds
+  }
+}
+
+// Whichever graph the forest grew on, the rounds keep the rules there. If it's all trees, each
+// round also has the most urgent receivers that it could.
+pub spec fn suits_its_graph(forest: Forest, branches: Branches, rounds: [List<Call>]) -> Bool {
+  every graph: Graph {
+    every starts: List<Int> {
+      if forest.spans(graph, starts) and branches.measures(graph, forest) {
+        rules.is_schedule(graph, starts, rounds)
+          and rules.never_repeats(starts, rounds)
+          and if branches.all_hang(forest) { branches.are_favored(graph, starts, forest, rounds) }
+      }
+    }
   }
 }

@@ -81,13 +81,188 @@ proof fn keeps_the_rules(
   arrival: [Int],
   rounds: [List<Call>],
 ) {
-  require forest.spans(graph, starts), records(forest, branches, arrival, rounds)
-  require every node, links in forest.depth { (links > 0) == (arrival[node] > 0) }
+  require forest.spans(graph, starts), is_finished(forest, branches, arrival, rounds)
   claim rules.is_schedule(graph, starts, rounds) and rules.never_repeats(starts, rounds)
 
   prove every done in 0..=rounds.size {
     every node, links in forest.depth {
       rules.has_item(starts, rounds, done, node) == (links >= 0 and arrival[node] <= done)
+    }
+  }
+}
+
+// Every node that isn't a start has been given its call.
+spec fn is_finished(
+  forest: Forest,
+  branches: Branches,
+  arrival: [Int],
+  rounds: [List<Call>],
+) -> Bool {
+  branches.knows_needs(forest)
+    and records(forest, branches, arrival, rounds)
+    and every node, links in forest.depth { (links > 0) == (arrival[node] > 0) }
+}
+
+proof fn calls_in_turn(
+  forest: Forest,
+  branches: Branches,
+  arrival: [Int],
+  rounds: [List<Call>],
+  node: Int,
+) {
+  require is_finished(forest, branches, arrival, rounds), forest.order.has(node)
+  claim every turn, child in branches.longest_first[node] {
+    forest.order.has(child)
+      and arrival[child] == arrival[node] + turn + 1
+      and rules.is_called(rounds[arrival[node] + turn], child)
+  }
+}
+
+// The node is busy until it calls the child whose branch ends last, and that branch is busy after.
+proof fn branch_stays_busy(
+  forest: Forest,
+  branches: Branches,
+  arrival: [Int],
+  rounds: [List<Call>],
+  node: Int,
+  round: Int,
+) {
+  require is_finished(forest, branches, arrival, rounds), forest.order.has(node)
+  require arrival[node] <= round < arrival[node] + branches.need[node]
+  decreases rounds.size - arrival[node]
+  claim not rounds[round].is_empty()
+
+  calls_in_turn(forest, branches, arrival, rounds, node)
+  spec children = branches.longest_first[node]
+  if round - arrival[node] < children.size {
+    prove rules.is_called(rounds[round], children[round - arrival[node]])
+  } else {
+    prove every turn, child in children {
+      if turn + 1 + branches.need[child] == branches.need[node] { not rounds[round].is_empty() }
+    } by {
+      branch_stays_busy(forest, branches, arrival, rounds, child, round)
+    }
+  }
+}
+
+proof fn no_round_is_empty(
+  forest: Forest,
+  branches: Branches,
+  arrival: [Int],
+  rounds: [List<Call>],
+) {
+  require is_finished(forest, branches, arrival, rounds),
+    is_need_of_a_start(forest, branches, rounds.size)
+  claim every calls in rounds { not calls.is_empty() }
+
+  prove every node in forest.order {
+    every round, calls in rounds {
+      if forest.depth[node] == 0 and branches.need[node] == rounds.size { not calls.is_empty() }
+    }
+  } by {
+    branch_stays_busy(forest, branches, arrival, rounds, node, round)
+  }
+}
+
+// The child that a node calls in a round.
+spec fn callee_of(branches: Branches, arrival: [Int], round: Int, node: Int) -> Int {
+  children = branches.longest_first.get(node) else return -1
+  children.get(round - (arrival.get(node) else 0)) else -1
+}
+
+// A rival can only have a parent call a child, and that parent is calling one that needs as long.
+proof fn is_matched_in_turn(
+  graph: Graph,
+  starts: [Int],
+  forest: Forest,
+  branches: Branches,
+  arrival: [Int],
+  rounds: [List<Call>],
+  round: Int,
+  call: Call,
+) {
+  require forest.spans(graph, starts), branches.measures(graph, forest), branches.all_hang(forest)
+  require is_finished(forest, branches, arrival, rounds), 0 <= round < rounds.size
+  require graph.has_link(call.to, call.from),
+    rules.has_item(starts, rounds, round, call.from),
+    not rules.has_item(starts, rounds, round, call.to)
+
+  spec callee = callee_of(branches, arrival, round, call.from)
+  claim forest.order.has(callee)
+    and forest.parent[callee] == call.from
+    and branches.need[callee] >= branches.need[call.to]
+    and rules.is_called(rounds[round], callee)
+
+  prove forest.depth[call.from] >= 0 and arrival[call.from] <= round
+  prove graph.has_link(call.from, call.to)
+  prove forest.depth[call.to] > 0 and arrival[call.to] > round
+  prove forest.order.has(call.to) and forest.order.has(call.from)
+  calls_in_turn(forest, branches, arrival, rounds, call.to)
+  calls_in_turn(forest, branches, arrival, rounds, call.from)
+  prove forest.parent[call.to] == call.from
+  prove branches.longest_first[call.from].has(call.to)
+}
+
+proof fn favors_the_longest(
+  graph: Graph,
+  starts: [Int],
+  forest: Forest,
+  branches: Branches,
+  arrival: [Int],
+  rounds: [List<Call>],
+) {
+  require forest.spans(graph, starts), branches.measures(graph, forest), branches.all_hang(forest)
+  require is_finished(forest, branches, arrival, rounds)
+  claim branches.are_favored(graph, starts, forest, rounds)
+
+  prove every need: Int {
+    every round, calls in rounds {
+      every rival: List<Call> {
+        if rules.can_follow(graph, starts, rounds, round, rival) {
+          rules.count_called(rival, branches.as_urgent_as(forest, need, 0))
+            <= rules.count_called(calls, branches.as_urgent_as(forest, need, 0))
+        }
+      }
+    }
+  } by {
+    spec wanted = branches.as_urgent_as(forest, need, 0)
+    spec theirs = rival.filter(call => wanted.has(call.to))
+    spec ours = calls.filter(call => wanted.has(call.to)).map(call => call.to)
+    prove every call in theirs {
+      callee = callee_of(branches, arrival, round, call.from)
+      wanted.has(callee)
+        and rules.is_called(calls, callee)
+        and forest.parent.get(callee) == call.from
+    } by {
+      is_matched_in_turn(graph, starts, forest, branches, arrival, rounds, round, call)
+    }
+
+    prove theirs.all_distinct(call => call.from)
+    pigeonhole(theirs, call => callee_of(branches, arrival, round, call.from), ours)
+  }
+}
+
+proof fn finished_schedule_suits(
+  forest: Forest,
+  branches: Branches,
+  arrival: [Int],
+  rounds: [List<Call>],
+) {
+  require is_finished(forest, branches, arrival, rounds)
+  claim suits_its_graph(forest, branches, rounds)
+
+  prove every graph: Graph {
+    every starts: List<Int> {
+      if forest.spans(graph, starts) and branches.measures(graph, forest) {
+        rules.is_schedule(graph, starts, rounds)
+          and rules.never_repeats(starts, rounds)
+          and if branches.all_hang(forest) { branches.are_favored(graph, starts, forest, rounds) }
+      }
+    }
+  } by {
+    keeps_the_rules(graph, starts, forest, branches, arrival, rounds)
+    if branches.all_hang(forest) {
+      favors_the_longest(graph, starts, forest, branches, arrival, rounds)
     }
   }
 }
