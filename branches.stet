@@ -3,7 +3,7 @@
 
 part proofs/branches
 
-import ./forest { Forest, are_children, branch_adds_up }
+import ./forest { Forest, are_children, branch_adds_up, stays_in_forest }
 import ./graph { Graph }
 import ./rules
 import ./schedule { Call }
@@ -66,9 +66,7 @@ pub fn Branches.by_urgency(self, forest: Forest) -> List<Int> {
   proved require @knows_needs(forest)
   claim never panics
   claim is_permutation(result, forest.order)
-  claim every i in 0..result.size {
-    every j in 0..i { not @is_more_urgent(forest, result[i], result[j]) }
-  }
+  claim @is_most_urgent_first(forest, result)
 
   var sizes = List.filled(@need.size, 0)
   for at, node in reverse forest.order {
@@ -93,7 +91,13 @@ pub fn Branches.by_urgency(self, forest: Forest) -> List<Int> {
 // anyway. The factor is 2^64 divided by the golden ratio.
 fn scattered(node: Int) -> u64 { u64(node) *% 0x9e37_79b9_7f4a_7c15 }
 
-pub spec fn Branches.is_more_urgent(self, forest: Forest, a: Int, b: Int) -> Bool {
+pub spec fn Branches.is_most_urgent_first(self, forest: Forest, nodes: [Int]) -> Bool {
+  every i in 0..nodes.size {
+    every j in 0..i { not @is_more_urgent(forest, nodes[i], nodes[j]) }
+  }
+}
+
+spec fn Branches.is_more_urgent(self, forest: Forest, a: Int, b: Int) -> Bool {
   need_of_a = @need.get(a) else 0
   need_of_b = @need.get(b) else 0
   need_of_a > need_of_b

@@ -91,6 +91,14 @@ pub spec fn serves_most(graph: Graph, starts: [Int], rounds: [List<Call>], wante
   }
 }
 
+pub spec fn has_full_rounds(graph: Graph, starts: [Int], rounds: [List<Call>]) -> Bool {
+  every round, calls in rounds {
+    not calls.is_empty() and every rival: List<Call> {
+      if can_follow(graph, starts, rounds, round, rival) { rival.size <= calls.size }
+    }
+  }
+}
+
 // Whether these nodes lead along links from a start, without coming to any node twice.
 pub spec fn is_path(graph: Graph, starts: [Int], path: [Int]) -> Bool {
   path.size > 0

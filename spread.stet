@@ -3,7 +3,7 @@
 pub module
 
 import ./bounds
-import ./branches { Branches }
+import ./branches { Branches, favoring_fills_rounds, favors_by_urgency }
 import ./forest { Forest, reaches_the_reachable, reaches_the_served }
 import ./graph as graphs
 import ./matching
@@ -64,6 +64,20 @@ pub fn plan(graph: Graph, starts: [Int]) -> Plan fails NoSuchNode {
   // So on a tree, no schedule uses fewer rounds.
   claim if succeeds and rules.is_tree(graph, starts) { result.broadcast.size == result.lower_bound }
 
+  // No round is empty, or has fewer calls than it could have.
+  claim if succeeds { rules.has_full_rounds(graph, starts, result.broadcast) }
+
+  // Each round favors the receivers with most beyond them, on a breadth-first forest.
+  claim if succeeds {
+    any forest: Forest {
+      any branches: Branches {
+        forest.spans(graph, starts)
+          and branches.measures(graph, forest)
+          and branches.are_favored(graph, starts, forest, result.broadcast)
+      }
+    }
+  }
+
   for start in starts {
     if not graph.has_node(start) {
       fail NoSuchNode { node: start, node_count: graph.node_count() }
@@ -75,9 +89,15 @@ pub fn plan(graph: Graph, starts: [Int]) -> Plan fails NoSuchNode {
   broadcast = if trees.are_all_trees(forest, branches) {
     trees.serve_longest_first(forest, branches)
   } else {
-    matching.match_rounds(graph, starts, branches.by_urgency(forest))
+    by_urgency = branches.by_urgency(forest)
+    rounds = matching.match_rounds(graph, starts, by_urgency)
+    proof favors_by_urgency(graph, starts, forest, branches, by_urgency, rounds)
+    rounds
   }
 
+  proof favoring_fills_rounds(graph, starts, forest, branches, broadcast)
+
+  // The claims show that this can't happen. It's here for a build that skips the proofs.
   if not schedule.is_broadcast(graph, starts, broadcast) { panic("the schedule breaks a rule") }
   proof reaches_the_served(graph, starts, forest, broadcast)
   prove every node, links in forest.depth {

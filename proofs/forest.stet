@@ -13,7 +13,7 @@ proof fn is_served(graph: Graph, starts: [Int], forest: Forest, rounds: [List<Ca
   }
 }
 
-proof fn stays_in_forest(
+pub proof fn stays_in_forest(
   graph: Graph,
   starts: [Int],
   forest: Forest,
