@@ -13,6 +13,7 @@ pub fn by_doubling(forest: Forest) -> Int {
   claim never panics
   claim terminates
   claim is_doubling_bound(forest, result)
+  claim doubled(forest, result) >= forest.order.size
 
   var informed = forest.order.count(node => forest.is_start(node)), rounds = 0
   while informed < forest.order.size {

@@ -53,7 +53,11 @@ pub fn Graph.new(node_count: Size, links: [(Int, Int)]) -> Graph fails NoSuchNod
 
 pub fn Graph.node_count(self) -> Size { @neighbors.size }
 
-pub fn Graph.has_node(self, node: Int) -> Bool { 0 <= node < @neighbors.size }
+pub fn Graph.has_node(self, node: Int) -> Bool {
+  claim result == (0 <= node < @node_count())
+
+  0 <= node < @neighbors.size
+}
 
 // Takes time in proportion to the number of links that `a` has.
 pub fn Graph.has_link(self, a: Int, b: Int) -> Bool { @has_node(a) and @neighbors[a].has(b) }

@@ -126,6 +126,14 @@ test "a plan keeps the rules, and favors the urgent, on graphs of up to 300 node
   expect_most_urgent_receivers(case, planned)
 }
 
+test "repeated links, loops and repeated starts make no difference to a plan" (seed: u64) {
+  case = each(small_case(seed), larger_case(seed))
+  loops = List.filled_by(case.node_count, node => (node, node))
+  links = loops + case.links + case.links.map(((a, b)) => (b, a)).reversed()
+  expect Case { ..case, links, starts: case.starts + case.starts.reversed() }.planned()
+    == case.planned()
+}
+
 test "a plan keeps the rules on every graph of 4 nodes, from every set of starts" {
   pairs = [(0, 1), (0, 2), (0, 3), (1, 2), (1, 3), (2, 3)]
   links = pairs.filter(_ => each(false, true))
@@ -208,6 +216,18 @@ test "the lower bound allows for doubling" {
 test "the lower bound allows for distance" {
   ring = shape(20, (a, b) => b - a == 1 or b - a == 19)
   expect ring.planned().lower_bound == 10
+}
+
+test "the lower bound allows for doubling and distance on graphs of up to 300 nodes" (seed: u64) {
+  case = larger_case(seed)
+  neighbors = case.neighbors()
+  var within_reach = Set.of(case.starts), most_informed = within_reach.size
+  for _ in 0..case.planned().lower_bound {
+    for node in within_reach.keys() { within_reach.extend(neighbors[node]) }
+    most_informed = min(2 * most_informed, case.node_count)
+  }
+
+  expect within_reach == case.reachable() and most_informed >= within_reach.size
 }
 
 test "the lower bound allows for a hub beyond a cycle" {
