@@ -39,7 +39,6 @@ pub fn by_bottleneck(forest: Forest, branches: Branches) -> Int {
 
   var rounds = 0
   for node in forest.order {
-    prove every child in branches.longest_first[node] { forest.order.has(child) }
     hanging = branches.longest_first[node].filter(child => branches.hangs[child])
     rounds = max(rounds, forest.depth[node] + rounds_to_serve(hanging, branches.need))
   }

@@ -32,12 +32,12 @@ pub fn Branches.measure(graph: Graph, forest: Forest) -> Branches {
       is_measured(forest, longest_first[forest.order[i]], need, forest.order[i])
     }
 
+    // A node's children come later in the order, so it's already known whether they hang.
     invariant every i in at..forest.order.size {
       hangs[forest.order[i]] == is_hanging(graph, forest, hangs, forest.order[i])
     }
 
     longest_first[node] = forest.children[node].sorted_by(child => -need[child])
-    prove every child in longest_first[node] { forest.order[at + 1..].has(child) }
     proof needs_less_than_its_size(forest, node, longest_first[node], need)
     need[node] = rounds_to_serve(longest_first[node], need)
     hangs[node] = not forest.is_start(node) and graph.neighbors[node].all(neighbor => {

@@ -66,6 +66,7 @@ pub fn match_rounds(graph: Graph, starts: [Int], by_urgency: [Int]) -> List<List
 
   var rounds = List<List<Call>>()
   loop {
+    // The matcher's lists agree with the graph, and with the rounds so far.
     invariant matcher.mirrors(graph, by_urgency, []) and has_served(matcher.nodes, starts, rounds)
     invariant keeps_the_rules(graph, starts, rounds) and favors(graph, starts, rounds, by_urgency)
     decreases matcher.nodes.count(node => not node.is_served)
@@ -79,17 +80,14 @@ pub fn match_rounds(graph: Graph, starts: [Int], by_urgency: [Int]) -> List<List
     if calls.is_empty() { return rounds }
     proof round_is_best(graph, starts, by_urgency, rounds, first, matched, matcher, calls)
 
-    spec ended = matcher
     for at, call in calls {
       invariant matcher.mirrors(graph, by_urgency, calls[at..])
-      invariant every i, node in matcher.nodes { node.is_served == ended.nodes[i].is_served }
 
       spec before = matcher
       matcher.inform(graph, call.to)
       proof informing_keeps_the_mirror(graph, by_urgency, before, matcher, calls, at)
     }
 
-    proof one_more_round(graph, starts, rounds, calls)
     proof fewer_are_waiting(first.nodes, matcher.nodes, calls[0].to)
     rounds.push(calls)
   }
@@ -242,7 +240,6 @@ fn Matcher.add_swaps(edit self, edit swaps: List<Swap>, receiver: Int, earlier: 
 
   for at in 0..@nodes[receiver].informed_neighbors.size {
     invariant adds_swaps(old @nodes, @nodes, old swaps, swaps, receiver, earlier, false)
-    invariant every i in 0..at { @nodes[@nodes[receiver].informed_neighbors[i]].is_searched }
 
     sender = @nodes[receiver].informed_neighbors[at]
     if @nodes[sender].is_searched { continue }

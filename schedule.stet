@@ -31,6 +31,7 @@ pub fn is_broadcast(graph: Graph, starts: [Int], rounds: [List<Call>]) -> Bool {
         flag == (has_item(starts, rounds, round, node) or is_called(calls[..at], node))
       }
 
+      // The calls before this one have passed.
       invariant keeps_rules(graph, starts, rounds, round, at)
       invariant every i in 0..at {
         graph.has_node(calls[i].from)

@@ -14,10 +14,6 @@ proof fn needs_less_than_its_size(forest: Forest, node: Int, children: [Int], ne
   claim every turn, child in children { turn + 1 + need[child] < forest.branch_size(node) }
 
   branch_adds_up(forest, node, children)
-  prove every turn, child in children { turn + 1 + need[child] < forest.branch_size(node) } by {
-    prove children[..turn].sum(other => forest.branch_size(other)) >= turn
-    prove children[turn + 1..].sum(other => forest.branch_size(other)) >= 0
-  }
 }
 
 // The nodes above any line are the first few of `by_urgency`.
@@ -44,9 +40,6 @@ pub proof fn favors_by_urgency(
   } by {
     spec wanted = branches.as_urgent_as(forest, need, size)
     spec count = by_urgency.find_where(node => not wanted.has(node)) else by_urgency.size
-    prove every node in by_urgency { forest.order.has(node) }
-    prove every i in count..by_urgency.size { not wanted.has(by_urgency[i]) }
-    prove every node in wanted { by_urgency.has(node) }
     wants_the_same(graph, starts, rounds, by_urgency[..count], wanted)
   }
 }
@@ -55,8 +48,6 @@ proof fn wants_the_same(graph: Graph, starts: [Int], rounds: [List<Call>], a: [I
   require rules.serves_most(graph, starts, rounds, a),
     every node: Int { a.has(node) == b.has(node) }
   claim rules.serves_most(graph, starts, rounds, b)
-
-  prove every calls: List<Call> { rules.count_called(calls, a) == rules.count_called(calls, b) }
 }
 
 // Every node that can be called is above the lowest line.
@@ -74,7 +65,6 @@ pub proof fn favoring_fills_rounds(
   claim rules.has_full_rounds(graph, starts, rounds)
 
   spec wanted = branches.as_urgent_as(forest, 0, 0)
-  prove rules.serves_most(graph, starts, rounds, wanted)
   prove every round, calls in rounds {
     every rival: List<Call> {
       if rules.can_follow(graph, starts, rounds, round, rival) { rival.size <= calls.size }

@@ -85,8 +85,6 @@ proof fn after_the_last_offer(round: Round, nodes: [Node], offers: [Offer], floo
 
   if offers.is_empty() {
     prove round.is_explained(nodes, floors.raised(nodes, round.by_urgency.size))
-  } else {
-    prove round.is_explained(nodes, floors)
   }
 }
 
@@ -175,13 +173,5 @@ proof fn round_is_best(
     }
   } by {
     no_rival_calls_more(first.round(by_urgency), matched.nodes, floors, calls, rival, cutoff)
-  }
-
-  prove every done in 0..=rounds.size {
-    every rival: List<Call> {
-      if rules.can_follow(graph, starts, rounds + [calls], done, rival) {
-        rules.can_follow(graph, starts, rounds, done, rival)
-      }
-    }
   }
 }

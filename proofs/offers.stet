@@ -184,6 +184,7 @@ proof fn one_fewer_is_free(round: Round, before: [Node], after: [Node]) {
   require is_matching(after, -1), round.calls_the_waiting(after)
   claim round.count_free(after) < round.count_free(before)
 
+  // The sender at the end of the chain now calls a node that was waiting, so it had work.
   prove any sender in round.senders {
     round.is_free(before, sender) and not round.is_free(after, sender)
   }
@@ -221,7 +222,6 @@ proof fn after_serving(
   }
 
   prove round.calls_the_waiting(after)
-  prove is_matching(after, -1)
   one_fewer_is_free(round, before, after)
 }
 

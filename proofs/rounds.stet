@@ -157,16 +157,6 @@ proof fn informing_keeps_the_mirror(
   claim after.mirrors(graph, by_urgency, calls[at + 1..])
 }
 
-proof fn one_more_round(graph: Graph, starts: [Int], rounds: [List<Call>], calls: List<Call>) {
-  require keeps_the_rules(graph, starts, rounds), not calls.is_empty()
-  require rules.can_follow(graph, starts, rounds, rounds.size, calls)
-  claim keeps_the_rules(graph, starts, rounds + [calls])
-  claim every node: Int {
-    has_item(starts, rounds + [calls], rounds.size + 1, node)
-      == (has_item(starts, rounds, rounds.size, node) or is_called(calls, node))
-  }
-}
-
 proof fn fewer_are_waiting(before: [Node], after: [Node], served: Int) {
   require 0 <= served < before.size, after.size == before.size
   require not before[served].is_served, after[served].is_served

@@ -17,20 +17,14 @@ proof fn paths_stay_together(graph: Graph, starts: [Int], a: List<Int>, b: List<
   } else if a[shared] == b[shared] {
     paths_stay_together(graph, starts, a, b, shared + 1)
   } else {
-    prove b[shared..].has(a[shared..][a.size - shared - 1])
     spec out = shared + (a[shared..].find_where(node => b[shared..].has(node)) else 0)
     spec back = shared + (b[shared..].find(a[out]) else 0)
-    prove a[out] == b[back]
-    prove every i in shared..out {
-      every j in shared..back { a[i] != b[j] }
-    }
 
     spec ring = a[shared - 1..out + 1] + b[shared..back].reversed()
     closes_a_cycle(graph, starts, a, b, shared, out, back)
     prove rules.is_path(graph, starts, a[..shared])
-    prove rules.is_reachable(graph, starts, ring[0])
     pigeonhole_in_range(ring, node => node, 0, graph.neighbors.size)
-    prove false
+    prove false  // That's a cycle that can be reached, so they can't have parted.
   }
 }
 
@@ -86,11 +80,6 @@ proof fn forest_has_every_link(graph: Graph, links: [(Int, Int)], start: Int, fo
   }
 
   pigeonhole_in_range(others, node => place_of_link(links, forest, node), 0, links.size)
-  prove every at, link in links {
-    forest.parent.get(link.0) == link.1 or forest.parent.get(link.1) == link.0
-  } by {
-    prove any node in others { place_of_link(links, forest, node) == at }
-  }
 }
 
 // A path can't turn back to a parent, since that's where it came from.
@@ -102,10 +91,7 @@ proof fn path_goes_down(graph: Graph, starts: [Int], forest: Forest, path: [Int]
   claim path == forest.path_to(path[path.size - 1])
     and forest.depth.get(path[path.size - 1]) == path.size - 1
 
-  if path.size > 1 {
-    path_goes_down(graph, starts, forest, path[..path.size - 1])
-    prove forest.parent[path[path.size - 1]] == path[path.size - 2]
-  }
+  if path.size > 1 { path_goes_down(graph, starts, forest, path[..path.size - 1]) }
 }
 
 proof fn forest_is_a_tree(graph: Graph, starts: [Int], forest: Forest) {

@@ -11,7 +11,6 @@ proof fn links_parent_to_child(graph: Graph, starts: [Int], forest: Forest, near
 
   spec direct = forest.path_to(far)
   spec detour = forest.path_to(near) + [far]
-  prove rules.is_path(graph, starts, direct)
   prove rules.is_path(graph, starts, detour)
   prove direct == detour  // Both end at `far`, and a tree has only one such path.
 }
@@ -135,7 +134,7 @@ proof fn branch_stays_busy(
   calls_in_turn(forest, branches, arrival, rounds, node)
   spec children = branches.longest_first[node]
   if round - arrival[node] < children.size {
-    prove rules.is_called(rounds[round], children[round - arrival[node]])
+    prove rules.is_called(rounds[round], children[round - arrival[node]])  // It's still calling.
   } else {
     prove every turn, child in children {
       if turn + 1 + branches.need[child] == branches.need[node] { not rounds[round].is_empty() }
@@ -194,12 +193,8 @@ proof fn is_matched_in_turn(
     and rules.is_called(rounds[round], callee)
 
   prove forest.depth[call.from] >= 0 and arrival[call.from] <= round
-  prove graph.has_link(call.from, call.to)
-  prove forest.depth[call.to] > 0 and arrival[call.to] > round
   prove forest.order.has(call.to) and forest.order.has(call.from)
-  calls_in_turn(forest, branches, arrival, rounds, call.to)
   calls_in_turn(forest, branches, arrival, rounds, call.from)
-  prove forest.parent[call.to] == call.from
   prove branches.longest_first[call.from].has(call.to)
 }
 
