@@ -45,13 +45,25 @@ The lower bound allows for doubling, for distance, and for trees that only one n
 Planning for a million nodes takes under a second on a tree, or on a grid with one starting node. It takes about 4 seconds on a random graph with three million links, and up to 10 when half the nodes start with the item.
 
 ## What's proved
-For every plan that's returned:
+For every graph and every list of starting nodes:
+- `Graph.new` and `plan` finish, and never panic. They refuse input only if it names a node that isn't there, and the graph has just the links that you gave it.
+- No node sends before it has received, calls a node that isn't its neighbor, or takes part in two calls in a round.
+- Every reachable node that lacks the item receives it exactly once, and no other node does. `unreached` lists, in order, just the nodes that have no path from a starting node.
 - No schedule has fewer rounds than `lower_bound`.
-- On a tree with one starting node, `broadcast` has exactly that many rounds, so none is shorter.
+- On a tree with one starting node, `broadcast` has exactly that many rounds, so none is shorter. That's proved for both of the usual meanings of a tree: no cycle can be reached, or the graph is connected and has one link fewer than it has nodes.
+- No round is empty, and no other round in its place could bring the item to more nodes.
+- Nor could it bring the item to more of the most urgent nodes, wherever you draw that line. Urgency is measured on a breadth-first forest from the starting nodes, by the rounds that a node's branch needs and then by its size. Where no node has a choice of whom to hear from, as on a tree with one starting node, size doesn't count.
 - `gather` is `broadcast` in reverse. Each node that was sent the item reports once, after all those that report to it, to a starting node or to one that reports later.
-- `unreached` lists just the nodes that end without the item.
-- The graph has just the links that you gave it, and input is refused only if it names a node that isn't there.
 
-**Checked on every call.** No node sends before it has received, calls a node that isn't its neighbor, or takes part in two calls in a round. Every reachable node that lacks the item receives it exactly once. `plan` checks its schedule and would panic rather than return one that breaks these rules. The check is proved to accept no such schedule, and rules.stet has the definitions.
+The claims are on `plan` and `Graph.new`, and in proved.stet. The words that they use are defined in rules.stet, and urgency in forest.stet and branches.stet.
 
-**Only tested.** That `plan` always finishes and passes its own check, on small graphs of all kinds and on some of a million nodes. That each round has the most calls and the most urgent receivers that it could, against a search of every matching. That the lower bound is of use on graphs other than trees, and that complete graphs, rings, grids and hypercubes get the fewest rounds, on a few examples.
+**Where the proofs stop.** They suppose that memory doesn't run out, and say nothing of how long planning takes. They rely on the standard library's claims, including one that it only assumes: that a sort asks for the keys of its own items alone. With cycles or several starting nodes they compare one round at a time, so the whole schedule may still be longer than the best.
+
+**Also checked on every call.** `plan` checks the rules on sending and receiving before it returns, and would panic if one were broken. It's proved that the check accepts just the schedules that keep them, and that it always passes.
+
+**Only tested.**
+- Which breadth-first forest is used, and that repeating a link or a starting node doesn't change the plan, on drawn graphs of up to 300 nodes. The same graphs are used to compare each round with a plain version, and smaller ones with a search of every schedule.
+- That the lower bound is of use on graphs other than trees: it allows for doubling and distance on those drawn graphs, and for a hub on one example.
+- That complete graphs, rings, grids and hypercubes get the fewest rounds, and that scattering the ties keeps a wheel's schedule short, on a few examples.
+- That planning is quick enough for a million nodes, on several shapes. The times above were measured by hand.
+- Which node a `NoSuchNode` names, and its message.
