@@ -17,5 +17,5 @@
 - A link or a starting node that's given twice counts once, and a link from a node to itself is ignored. None of these stops a graph from being a tree, and nor does a cycle that can't be reached.
 - With no starting node, the plan has no rounds and every node is unreached.
 - No round is empty, and the same input always gives the same plan.
-- What lies beyond a node is measured once, on the breadth-first forest from the starting nodes: first by the rounds that its branch needs, and then by its size. A matching breaks ties by scattering the node numbers. A tree goes by the rounds alone, as size makes no difference there.
+- What lies beyond a node is measured once, on the breadth-first forest from the starting nodes: first by the rounds that its branch needs, and then by its size. A matching breaks ties by scattering the node numbers. Where no node has a choice of whom to hear from, only the rounds count, as size makes no difference there.
 - A node that has several nearest neighbors joins the branch of the one that's found first, in the order that the starting nodes and the links were given.

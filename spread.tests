@@ -93,7 +93,7 @@ fn expect_most_urgent_receivers(case: Case, planned: Plan) {
   // Where no node has a choice of whom to hear from, the size of a branch makes no difference.
   has_choice = children.any((node, below) => {
     others = Set.of(neighbors[node].filter(other => other != node and not below.has(other)))
-    others.size > Int(not case.starts.has(node))
+    not case.starts.has(node) and others.size > 1
   })
 
   var informed = Set.of(case.starts)
@@ -124,6 +124,13 @@ test "a plan keeps the rules, and favors the urgent, on graphs of up to 300 node
   expect_sound_broadcast(case, planned)
   expect_sound_gather(case, planned)
   expect_most_urgent_receivers(case, planned)
+}
+
+test "a link between two starts gives no node a choice of whom to hear from" {
+  // This draws a tree in which the starts 46 and 50 are linked.
+  case = larger_case(13827369)
+  expect case.links.has((50, 46)) and case.starts.has(50) and case.starts.has(46)
+  expect_most_urgent_receivers(case, case.planned())
 }
 
 test "repeated links, loops and repeated starts make no difference to a plan" (seed: u64) {
