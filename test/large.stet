@@ -6,7 +6,11 @@ import spread { Graph }
 
 const node_count = 1_000_000
 
+// This is about ten times what the slowest shape takes, to allow for a slow or busy machine.
+const time_limit = 60s
+
 data WrongPlan { shape: Text }
+data TooSlow { shape: Text }
 
 // A plan that breaks a rule panics. `fewest` is the fewest rounds possible, where that's known.
 fn try_shape(shape: Str, nodes: Size, links: [(Int, Int)], fewest: Int?, starts: [Int] = [0]) {
@@ -18,6 +22,7 @@ fn try_shape(shape: Str, nodes: Size, links: [(Int, Int)], fewest: Int?, starts:
 
   if not plan.unreached.is_empty() or rounds < plan.lower_bound { fail WrongPlan { shape } }
   if fewest is some(count) and rounds != count { fail WrongPlan { shape } }
+  if took > time_limit { fail TooSlow { shape } }
 }
 
 // Links each node but 0 to the one that `other` picks for it.
@@ -44,6 +49,21 @@ fn complete(nodes: Size) -> List<(Int, Int)> {
   links
 }
 
+// Node 0 is a start that's linked to every rack, and so is its most urgent receiver, node 1. In
+// each rack a host has to move to a spare start to make room for another, and the hubs offer a
+// detour.
+fn try_racks_with_hubs() {
+  var links: List<(Int, Int)> = [(0, 1), (1, 2), (2, 3)], starts: List<Int> = [0]
+  for seed in 4..node_count + 4 by 5 {
+    (spare, urgent, leaf, late) = (seed + 1, seed + 2, seed + 3, seed + 4)
+    starts.extend([seed, spare])
+    links.extend([(seed, urgent), (spare, urgent), (urgent, leaf), (seed, late)])
+    links.extend([(0, late), (1, seed)])
+  }
+
+  try_shape("racks with two hubs", node_count + 4, links, 3, starts)
+}
+
 fn main() {
   path = link_each(node => node - 1)
   star = link_each(_ => 0)
@@ -55,6 +75,7 @@ fn main() {
   try_shape("fan", node_count, star + path, none)
   try_shape("grid", 1000 * 1000, grid(1000), 2 * 999)
   try_shape("complete", 2000, complete(2000), 11)
+  try_racks_with_hubs()
 
   var rng = random.new(1)
   tree = link_each(node => rng.below(node))
