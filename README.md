@@ -42,7 +42,7 @@ On a tree with one starting node it's the best possible: each node serves the br
 
 The lower bound allows for doubling, for distance, and for trees that only one node can serve. It can be far below the best schedule, as when two hubs share all their neighbors.
 
-Planning for a million nodes takes under a second on a tree, or on a grid with one starting node. It takes about 4 seconds on a random graph with three million links, and up to 10 when half the nodes start with the item.
+Planning for a million nodes takes under a second on a tree or a grid with one starting node. It takes about 4 seconds on a random graph with three million links, and up to about 6 on such a graph or a grid when half the nodes start with the item. More links take longer, such as 18 seconds for 21 million.
 
 ## What's proved
 For every graph and every list of starting nodes:
@@ -65,5 +65,5 @@ The claims are on `plan` and `Graph.new`, and in proved.stet. The words that the
 - Which breadth-first forest is used, and that repeating a link or a starting node doesn't change the plan, on drawn graphs of up to 300 nodes. The same graphs are used to compare each round with a plain version, and smaller ones with a search of every schedule.
 - That the lower bound is of use on graphs other than trees: it allows for doubling and distance on those drawn graphs, and for a hub on one example.
 - That complete graphs, rings, grids and hypercubes get the fewest rounds, and that scattering the ties keeps a wheel's schedule short, on a few examples.
-- That planning is quick enough for a million nodes, on several shapes. The times above were measured by hand.
+- That planning is quick enough for a million nodes, on several shapes, and that its time doesn't grow with the square of the size on drawn networks of racks that share hubs. No limit on time is proved, so some other shape may be slower. The times above were measured by hand.
 - Which node a `NoSuchNode` names, and its message.

@@ -24,7 +24,12 @@ type Node {
   // Whether the search for a free sender has come here. A search that fails leaves its marks for
   // the rest of the round, as no later one could get through those senders either.
   is_searched: Bool = false,
+  // Searches go around `informed_neighbors`, each beginning where the last one stopped. This is how
+  // many have been passed in this lap, and how many laps there have been. They only steer a search.
+  passed: Int = 0,
+  laps: Int = 0,
 }
+  claim 0 <= @passed <= @informed_neighbors.size
 
 // A sender's most urgent neighbor that isn't served yet.
 type Offer { rank: Int, sender: Int }
@@ -32,6 +37,9 @@ type Offer { rank: Int, sender: Int }
 // In a search, `sender` could call `receiver` in place of its callee. That would free the sender
 // of an earlier swap, unless `receiver` is the one that the search began with.
 type Swap { sender: Int, receiver: Int, earlier: Int? }
+
+// A receiver that a search has come to, and may still find senders for.
+type Lead { laps: Int, receiver: Int, earlier: Int? }
 
 type Matcher { nodes: List<Node>, senders: List<Int> = [] }
 
@@ -101,7 +109,11 @@ fn Matcher.inform(edit self, graph: Graph, node: Int) {
   @nodes[node].is_served = true
   @senders.push(node)
   for neighbor in graph.neighbors[node] {
-    if not @nodes[neighbor].is_served { @nodes[neighbor].informed_neighbors.push(node) }
+    // A link that's given twice mustn't make a lap longer, which would change the plan.
+    edit other = @nodes[neighbor]
+    if not other.is_served and other.informed_neighbors.last() != node {
+      other.informed_neighbors.push(node)
+    }
   }
 }
 
@@ -185,8 +197,8 @@ fn Matcher.next_offer(edit self, sender: Int, by_urgency: [Int]) -> Offer? {
   none
 }
 
-// Gives `newcomer` a sender, by the shortest chain of swaps that ends at a free one (an augmenting
-// path). Returns false if there's no such chain.
+// Gives `newcomer` a sender, by a chain of swaps that ends at a free one (an augmenting path).
+// Returns false if there's no such chain.
 fn Matcher.find_sender(edit self, newcomer: Int) -> Bool {
   proved require is_matching(@nodes, -1) and are_dead_ends(@nodes)
   proved require 0 <= newcomer < @nodes.size and not is_callee(@nodes, newcomer)
@@ -194,18 +206,8 @@ fn Matcher.find_sender(edit self, newcomer: Int) -> Bool {
   claim terminates
   claim identical(@senders, old @senders) and has_searched_for(newcomer, old @nodes, @nodes, result)
 
-  var swaps = List<Swap>(), next = 0
-  var found_free = @add_swaps(edit swaps, newcomer, none)
-  while not found_free {
-    invariant is_marking(old @nodes, @nodes, newcomer, swaps, next, found_free)
-    decreases @nodes.size - next
-
-    proof pigeonhole_in_range(swaps, swap => swap.sender, 0, @nodes.size)
-    if next == swaps.size { return false }
-    callee = @nodes[swaps[next].sender].callee else panic("the search stops at a free sender")
-    found_free = @add_swaps(edit swaps, callee, next)
-    next += 1
-  }
+  var swaps = List<Swap>()
+  if not @search(newcomer, edit swaps) { return false }
 
   spec marked = @nodes
   var chain: Int? = swaps.size - 1
@@ -228,27 +230,87 @@ fn Matcher.find_sender(edit self, newcomer: Int) -> Bool {
   true
 }
 
-// Adds a swap for each new sender that could call `receiver`. It stops at one that's free, and
-// returns whether it met one.
-fn Matcher.add_swaps(edit self, edit swaps: List<Swap>, receiver: Int, earlier: Int?) -> Bool {
+// Adds a swap for each sender that the search comes to, and marks it. It stops at one that's free,
+// and returns whether it met one.
+//
+// It always goes on from the receiver that has had the fewest laps. A search that only went nearest
+// first would go through the same busy senders for one newcomer after another, which can take time
+// in proportion to the square of the graph's size.
+fn Matcher.search(edit self, newcomer: Int, edit swaps: List<Swap>) -> Bool {
+  proved require is_matching(@nodes, -1) and 0 <= newcomer < @nodes.size and swaps.is_empty()
+  claim never panics
+  claim terminates
+  claim identical(@senders, old @senders)
+    and is_marking(old @nodes, @nodes, newcomer, swaps, result)
+  claim result or has_followed_up(@nodes, newcomer, swaps, [])
+
+  var leads = Heap<Lead>()
+  leads.push(@lead(newcomer, none), is_fresher)
+  while leads.pop(is_fresher) is some(lead) {
+    invariant is_marking(old @nodes, @nodes, newcomer, swaps, false) and swaps.size <= @nodes.size
+    invariant every open in leads.items() { is_lead(old @nodes, newcomer, swaps, open) }
+    invariant has_followed_up(@nodes, newcomer, swaps, leads.items())
+    decreases 2 * (@nodes.size - swaps.size) + leads.size
+
+    prove has_followed_up(@nodes, newcomer, swaps, leads.items() + [lead])
+    spec before = @nodes
+    spec known = swaps
+    spec others = leads.items()
+    sender = @next_sender(lead.receiver) else {
+      proof after_closing(before, @nodes, newcomer, swaps, others, lead)
+      continue
+    }
+
+    @nodes[sender].is_searched = true
+    swaps.push(Swap { sender, receiver: lead.receiver, earlier: lead.earlier })
+    proof pigeonhole_in_range(swaps, swap => swap.sender, 0, @nodes.size)
+    callee = @nodes[sender].callee else return true
+    leads.push(@lead(lead.receiver, lead.earlier), is_fresher)
+    leads.push(@lead(callee, swaps.size - 1), is_fresher)
+    prove every open in others { has_lead(leads.items(), open.receiver) }
+    prove has_lead(leads.items(), lead.receiver) and has_lead(leads.items(), callee)
+    proof after_marking(before, @nodes, newcomer, known, swaps, others, lead, leads.items())
+  }
+
+  false
+}
+
+fn Matcher.lead(self, receiver: Int, earlier: Int?) -> Lead {
+  Lead { laps: @nodes[receiver].laps, receiver, earlier }
+}
+
+// Of two receivers that have had as many laps, the one that the search came to first.
+fn is_fresher(a: Lead, b: Lead) -> Bool {
+  (a.laps, a.earlier else -1) < (b.laps, b.earlier else -1)
+}
+
+// The next sender that could call `receiver` and isn't marked, going around them all if need be.
+fn Matcher.next_sender(edit self, receiver: Int) -> Int? {
   proved require 0 <= receiver < @nodes.size
   proved require every sender in @nodes[receiver].informed_neighbors { 0 <= sender < @nodes.size }
   claim never panics
   claim identical(@senders, old @senders)
-  claim adds_swaps(old @nodes, @nodes, old swaps, swaps, receiver, earlier, result)
-  claim result or has_searched_around(@nodes, receiver)
-
-  for at in 0..@nodes[receiver].informed_neighbors.size {
-    invariant adds_swaps(old @nodes, @nodes, old swaps, swaps, receiver, earlier, false)
-
-    sender = @nodes[receiver].informed_neighbors[at]
-    if @nodes[sender].is_searched { continue }
-    @nodes[sender].is_searched = true
-    swaps.push(Swap { sender, receiver, earlier })
-    if @nodes[sender].callee is none { return true }
+  claim has_same_choices(old @nodes, @nodes) and has_same_calls(old @nodes, @nodes)
+  claim if result is some(sender) {
+    @nodes[receiver].informed_neighbors.has(sender) and not @nodes[sender].is_searched
+  } else {
+    has_searched_around(@nodes, receiver)
   }
 
-  false
+  if @pass_to_unmarked(receiver) is some(sender) { return sender }
+  @nodes[receiver].passed = 0
+  @nodes[receiver].laps = @nodes[receiver].laps.saturating_add(1)
+  @pass_to_unmarked(receiver)
+}
+
+// The next such sender in this lap.
+fn Matcher.pass_to_unmarked(edit self, receiver: Int) -> Int? {
+  node = @nodes[receiver]
+  ahead = node.informed_neighbors[node.passed..]
+  at = try ahead.find_where(sender => not @nodes[sender].is_searched)
+  sender = ahead[at]
+  @nodes[receiver].passed += at + 1
+  sender
 }
 
 // Returns the round's calls. A sender that made none has no neighbor left to serve, and retires.

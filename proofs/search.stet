@@ -112,60 +112,80 @@ spec fn has_marked(before: [Node], after: [Node], swaps: [Swap]) -> Bool {
   }
 }
 
-// Only the last swap can have a free sender, and the first `done` have been followed up.
+// Only the last swap can have a free sender.
 spec fn is_marking(
   before: [Node],
   nodes: [Node],
   newcomer: Int,
   swaps: [Swap],
-  done: Int,
   found_free: Bool,
 ) -> Bool {
   are_chains(before, newcomer, swaps)
     and has_marked(before, nodes, swaps)
-    and 0 <= done <= min(swaps.size, nodes.size)
-    and (every i, swap in swaps {
+    and swaps.size >= Int(found_free)
+    and every i, swap in swaps {
       (nodes[swap.sender].callee is none) == (found_free and i == swaps.size - 1)
-    })
-    and if found_free {
-      swaps.size > 0
-    } else {
-      has_searched_around(nodes, newcomer) and every i in 0..done {
-        nodes[swaps[i].sender].callee is some(callee) and has_searched_around(nodes, callee)
-      }
     }
 }
 
-// The swaps after the `known` ones are for the senders that were just marked.
-spec fn adds_swaps(
+spec fn is_lead(before: [Node], newcomer: Int, swaps: [Swap], lead: Lead) -> Bool {
+  0 <= lead.receiver < before.size
+    and leads_back(before, newcomer, swaps, lead.receiver, lead.earlier)
+}
+
+spec fn has_lead(leads: [Lead], receiver: Int) -> Bool {
+  any lead in leads { lead.receiver == receiver }
+}
+
+spec fn is_in_hand(nodes: [Node], receiver: Int, leads: [Lead]) -> Bool {
+  has_searched_around(nodes, receiver) or has_lead(leads, receiver)
+}
+
+// Each receiver that the search has come to is still a lead, or has no sender left to try.
+spec fn has_followed_up(nodes: [Node], newcomer: Int, swaps: [Swap], leads: [Lead]) -> Bool {
+  is_in_hand(nodes, newcomer, leads) and every swap in swaps {
+    0 <= swap.sender < nodes.size
+      and nodes[swap.sender].callee is some(callee)
+      and is_in_hand(nodes, callee, leads)
+  }
+}
+
+proof fn after_closing(
   before: [Node],
   after: [Node],
+  newcomer: Int,
+  swaps: [Swap],
+  others: [Lead],
+  lead: Lead,
+) {
+  require has_followed_up(before, newcomer, swaps, others + [lead])
+  require has_same_choices(before, after),
+    has_same_calls(before, after),
+    has_searched_around(after, lead.receiver)
+  claim has_followed_up(after, newcomer, swaps, others)
+}
+
+proof fn after_marking(
+  before: [Node],
+  after: [Node],
+  newcomer: Int,
   known: [Swap],
   swaps: [Swap],
-  receiver: Int,
-  earlier: Int?,
-  found_free: Bool,
-) -> Bool {
-  0 <= receiver < before.size
-    and known.size + Int(found_free) <= swaps.size
-    and (every i, swap in known { identical(swaps[i], swap) })
-    and has_same_choices(before, after)
-    and (every sender, node in after {
-      node.callee == before[sender].callee
-        and node.is_searched
-          == (before[sender].is_searched
-            or any i in known.size..swaps.size { swaps[i].sender == sender })
-    })
-    and every i in known.size..swaps.size {
-      sender = swaps[i].sender
-      0 <= sender < before.size
-        and swaps[i].receiver == receiver
-        and swaps[i].earlier == earlier
-        and before[receiver].informed_neighbors.has(sender)
-        and not before[sender].is_searched
-        and (before[sender].callee is none) == (found_free and i == swaps.size - 1)
-        and every j in known.size..i { swaps[j].sender != sender }
+  others: [Lead],
+  lead: Lead,
+  leads: [Lead],
+) {
+  require has_followed_up(before, newcomer, known, others + [lead])
+  require swaps.size == known.size + 1, every i, swap in known { swaps[i].sender == swap.sender }
+  require has_same_choices(before, after),
+    every i, node in before {
+      after[i].callee == node.callee and if node.is_searched { after[i].is_searched }
     }
+
+  require has_lead(leads, lead.receiver), every open in others { has_lead(leads, open.receiver) }
+  require 0 <= swaps[known.size].sender < after.size,
+    after[swaps[known.size].sender].callee is some(callee) and has_lead(leads, callee)
+  claim has_followed_up(after, newcomer, swaps, leads)
 }
 
 // Swapping
