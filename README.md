@@ -46,7 +46,7 @@ Planning for a million nodes takes under a second on a tree or a grid with one s
 
 ## What's proved
 For every graph and every list of starting nodes:
-- `Graph.new` and `plan` finish, and never panic. They refuse input only if it names a node that isn't there, and the graph has just the links that you gave it.
+- `Graph.new` and `plan` finish, and never panic. They refuse input just when it names a node that isn't there, and the `NoSuchNode` holds such a node. The graph has just the links that you gave it.
 - No node sends before it has received, calls a node that isn't its neighbor, or takes part in two calls in a round.
 - Every reachable node that lacks the item receives it exactly once, and no other node does. `unreached` lists, in order, just the nodes that have no path from a starting node.
 - No schedule has fewer rounds than `lower_bound`.
@@ -66,4 +66,4 @@ The claims are on `plan` and `Graph.new`, and in proved.stet. The words that the
 - That the lower bound is of use on graphs other than trees: it allows for doubling and distance on those drawn graphs, and for a hub on one example.
 - That complete graphs, rings, grids and hypercubes get the fewest rounds, and that scattering the ties keeps a wheel's schedule short, on a few examples.
 - That planning is quick enough for a million nodes, on several shapes, and that its time doesn't grow with the square of the size on drawn networks of racks that share hubs. No limit on time is proved, so some other shape may be slower. The times above were measured by hand.
-- Which node a `NoSuchNode` names, and its message.
+- The wording of a `NoSuchNode`'s message.

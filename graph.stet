@@ -23,6 +23,12 @@ pub fn Graph.new(node_count: Size, links: [(Int, Int)]) -> Graph fails NoSuchNod
   claim never panics
   claim terminates
   claim succeeds == every link in links { 0 <= link.0 < node_count and 0 <= link.1 < node_count }
+  claim if fails NoSuchNode(refusal) {
+    (any link in links { link.0 == refusal.node or link.1 == refusal.node })
+      and not 0 <= refusal.node < node_count
+      and refusal.node_count == node_count
+  }
+
   claim if succeeds { result.node_count() == node_count }
   claim if succeeds {
     every a: Int {

@@ -32,6 +32,12 @@ pub fn plan(graph: Graph, starts: [Int]) -> Plan fails NoSuchNode {
   claim never panics
   claim terminates
   claim succeeds == every start in starts { graph.has_node(start) }
+  claim if fails NoSuchNode(refusal) {
+    starts.has(refusal.node)
+      and not graph.has_node(refusal.node)
+      and refusal.node_count == graph.node_count()
+  }
+
   claim if succeeds {
     rules.is_schedule(graph, starts, result.broadcast)
       and rules.never_repeats(starts, result.broadcast)
