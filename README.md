@@ -49,7 +49,7 @@ For every graph and every list of starting nodes:
 - `Graph.new` and `plan` finish, and never panic. They refuse input just when it names a node that isn't there, and the `NoSuchNode` holds such a node. The graph has just the links that you gave it.
 - No node sends before it has received, calls a node that isn't its neighbor, or takes part in two calls in a round.
 - Every reachable node that lacks the item receives it exactly once, and no other node does. `unreached` lists, in order, just the nodes that have no path from a starting node.
-- No schedule has fewer rounds than `lower_bound`.
+- No schedule has fewer rounds than `lower_bound`. It's at least the distance from the starting nodes to the farthest node that they reach, and at least the rounds that doubling would take.
 - On a tree with one starting node, `broadcast` has exactly that many rounds, so none is shorter. That's proved for both of the usual meanings of a tree: no cycle can be reached, or the graph is connected and has one link fewer than it has nodes.
 - No round is empty, and no other round in its place could bring the item to more nodes.
 - Nor could it bring the item to more of the most urgent nodes, wherever you draw that line. Urgency is measured on a breadth-first forest from the starting nodes, by the rounds that a node's branch needs and then by its size. Where no node has a choice of whom to hear from, as on a tree with one starting node, size doesn't count.
@@ -63,7 +63,7 @@ The claims are on `plan` and `Graph.new`, and in proved.stet. The words that the
 
 **Only tested.**
 - Which breadth-first forest is used, and that repeating a link or a starting node doesn't change the plan, on drawn graphs of up to 300 nodes. The same graphs are used to compare each round with a plain version, and smaller ones with a search of every schedule.
-- That the lower bound is of use on graphs other than trees: it allows for doubling and distance on those drawn graphs, and for a hub on one example.
+- That the lower bound allows for a hub on a graph that isn't a tree, on one example.
 - That complete graphs, rings, grids and hypercubes get the fewest rounds, and that scattering the ties keeps a wheel's schedule short, on a few examples.
 - That planning is quick enough for a million nodes, on several shapes, and that its time doesn't grow with the square of the size on drawn networks of racks that share hubs. No limit on time is proved, so some other shape may be slower. The times above were measured by hand.
 - The wording of a `NoSuchNode`'s message.

@@ -3,7 +3,7 @@
 part proofs/bounds
 
 import ./branches { Branches, is_longest_first, rounds_to_serve, takes_rounds }
-import ./forest { Forest, are_children, reaches_the_served }
+import ./forest { Forest, are_children, reaches_the_reachable, reaches_the_served }
 import ./graph { Graph }
 import ./rules { has_item }
 import ./schedule { Call }
@@ -34,6 +34,7 @@ pub fn by_bottleneck(forest: Forest, branches: Branches) -> Int {
   proved require branches.knows_needs(forest) and branches.hangs.size == forest.depth.size
   claim never panics
   claim is_bottleneck_bound(forest, branches, result)
+  claim every node in forest.order { forest.depth[node] <= result }
   claim result >= 0
     and every node in forest.order { leaves_time_for(forest, branches, node, result) }
 

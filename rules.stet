@@ -111,6 +111,28 @@ pub spec fn is_reachable(graph: Graph, starts: [Int], node: Int) -> Bool {
   any path: List<Int> { is_path(graph, starts, path) and path[path.size - 1] == node }
 }
 
+// Whether each node that can be reached has a path of no more than that many links.
+pub spec fn allows_for_distance(graph: Graph, starts: [Int], rounds: Int) -> Bool {
+  every node in 0..graph.neighbors.size {
+    if is_reachable(graph, starts, node) {
+      any path: List<Int> {
+        is_path(graph, starts, path) and path[path.size - 1] == node and path.size - 1 <= rounds
+      }
+    }
+  }
+}
+
+pub spec fn doubled(count: Int, times: Int) -> Int {
+  if times <= 0 { count } else { 2 * doubled(count, times - 1) }
+}
+
+// Whether the starts, doubled that many times, are as many as the nodes that can be reached.
+pub spec fn allows_for_doubling(graph: Graph, starts: [Int], rounds: Int) -> Bool {
+  nodes = range_list(0, graph.neighbors.size)
+  doubled(nodes.count(node => starts.has(node)), rounds)
+    >= nodes.count(node => is_reachable(graph, starts, node))
+}
+
 // Whether these are three or more different nodes, linked in a ring.
 pub spec fn is_cycle(graph: Graph, ring: [Int]) -> Bool {
   ring.size >= 3

@@ -67,6 +67,13 @@ pub fn plan(graph: Graph, starts: [Int]) -> Plan fails NoSuchNode {
     }
   }
 
+  // A bound of 0 would meet that claim, so this one says that it's of some use.
+  claim if succeeds {
+    result.lower_bound >= 0
+      and rules.allows_for_distance(graph, starts, result.lower_bound)
+      and rules.allows_for_doubling(graph, starts, result.lower_bound)
+  }
+
   // So on a tree, no schedule uses fewer rounds.
   claim if succeeds and rules.is_tree(graph, starts) { result.broadcast.size == result.lower_bound }
 
@@ -112,7 +119,10 @@ pub fn plan(graph: Graph, starts: [Int]) -> Plan fails NoSuchNode {
     reaches_the_reachable(graph, starts, forest, node)
   }
 
-  lower_bound = max(bounds.by_doubling(forest), bounds.by_bottleneck(forest, branches))
+  by_doubling = bounds.by_doubling(forest)
+  lower_bound = max(by_doubling, bounds.by_bottleneck(forest, branches))
+  proof bounds.covers_distance(graph, starts, forest, lower_bound)
+  proof bounds.covers_doubling(graph, starts, forest, by_doubling, lower_bound)
   prove every rival: List<List<Call>> {
     if rules.is_schedule(graph, starts, rival) { rival.size >= lower_bound }
   } by {

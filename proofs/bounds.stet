@@ -1,4 +1,4 @@
-// Why no schedule beats the bounds. `rival` is any schedule at all.
+// Why no schedule beats the bounds, and why they aren't too low. `rival` is any schedule at all.
 
 part of bounds
 
@@ -299,4 +299,60 @@ pub proof fn is_exact_on_trees(graph: Graph, forest: Forest, branches: Branches,
       forest.depth[child] > 0 and forest.order.has(child) and branches.hangs[child]
     }
   }
+}
+
+// What the bounds allow for
+
+pub proof fn covers_distance(graph: Graph, starts: [Int], forest: Forest, rounds: Int) {
+  require forest.spans(graph, starts), every node in forest.order { forest.depth[node] <= rounds }
+  claim rules.allows_for_distance(graph, starts, rounds)
+
+  prove every node in 0..graph.neighbors.size {
+    if rules.is_reachable(graph, starts, node) {
+      path = forest.path_to(node)
+      rules.is_path(graph, starts, path) and path[path.size - 1] == node and path.size - 1 <= rounds
+    }
+  } by {
+    reaches_the_reachable(graph, starts, forest, node)
+  }
+}
+
+proof fn doubles_at_least(forest: Forest, count: Int, enough: Int, rounds: Int) {
+  require doubled(forest, 0) <= count, 0 <= enough <= rounds
+  decreases rounds
+  claim doubled(forest, enough) <= rules.doubled(count, rounds)
+
+  if rounds > 0 {
+    doubles_at_least(forest, count, min(enough, rounds - 1), rounds - 1)
+  }
+}
+
+pub proof fn covers_doubling(
+  graph: Graph,
+  starts: [Int],
+  forest: Forest,
+  enough: Int,
+  rounds: Int,
+) {
+  require forest.spans(graph, starts),
+    0 <= enough <= rounds,
+    doubled(forest, enough) >= forest.order.size
+  claim rules.allows_for_doubling(graph, starts, rounds)
+
+  spec nodes = range_list(0, graph.neighbors.size)
+  prove every node in nodes {
+    rules.is_reachable(graph, starts, node) == forest.order.has(node)
+  } by {
+    reaches_the_reachable(graph, starts, forest, node)
+  }
+
+  spec reachable = nodes.filter(node => rules.is_reachable(graph, starts, node))
+  pigeonhole(reachable, node => node, forest.order)
+
+  spec roots = forest.order.filter(node => forest.depth[node] == 0)
+  spec given = nodes.filter(node => starts.has(node))
+  prove roots.all_distinct(node => node)
+  prove every node in roots { nodes[node] == node and starts.has(node) and given.has(node) }
+  pigeonhole(roots, node => node, given)
+  doubles_at_least(forest, nodes.count(node => starts.has(node)), enough, rounds)
 }
