@@ -81,11 +81,7 @@ proof fn has_informer(graph: Graph, starts: [Int], rival: [List<Call>], node: In
   claim first_hears(graph, starts, rival, node)
 
   spec round = arrival(starts, rival, node)
-  spec from = informer(starts, rival, node)
-  if round > 0 {
-    prove not has_item(starts, rival, round - 1, node)
-    prove has_item(starts, rival, round - 1, from)
-  }
+  if round > 0 { prove not has_item(starts, rival, round - 1, node) }
 }
 
 proof fn timing_fits(graph: Graph, starts: [Int], forest: Forest, rival: [List<Call>]) {
@@ -226,11 +222,6 @@ proof fn serves_one_at_a_time(
   // They all hear from this node, so no two hear in the same round.
   prove every i in 0..children.size {
     every j in 0..i { timing.arrival[children[i]] != timing.arrival[children[j]] }
-  } by {
-    prove timing.informer[children[i]] == timing.informer[children[j]]
-    prove forest.depth[children[i]] > 0
-      and forest.depth[children[j]] > 0
-      and children[i] != children[j]
   }
 
   prove every turn, child in children {

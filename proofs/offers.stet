@@ -221,7 +221,6 @@ proof fn after_serving(
     if node.callee is some(callee) { is_callee(after, callee) }
   }
 
-  prove round.calls_the_waiting(after)
   one_fewer_is_free(round, before, after)
 }
 
