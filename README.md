@@ -38,7 +38,7 @@ at least 3 rounds, 0 nodes out of reach
 Links work both ways. `Graph.new` and `plan` fail with `NoSuchNode` if you name a node that isn't in the graph.
 
 ## How good the schedule is
-On a tree with one starting node it's the best possible: each node serves the branch that needs longest first. With cycles or several starting nodes it may not be the best, which in general is NP-hard to find. Each round then has as many calls as it can, and favors the receivers that have most beyond them.
+On a tree with one starting node it's the best possible: each node serves the branch that needs longest first. With cycles or several starting nodes it may not be the best, which in general is NP-hard to find. Each round then has as many calls as it can, and favors the receivers that have most beyond them. Where many receivers tie, as on the rim of a wheel, the node numbers decide, and an unlucky numbering can take many times as many rounds.
 
 The lower bound allows for doubling, for distance, and for trees that only one node can serve. It can be far below the best schedule, as when two hubs share all their neighbors.
 
