@@ -67,3 +67,26 @@ pub fn Graph.has_node(self, node: Int) -> Bool {
 
 // Takes time in proportion to the number of links that `a` has.
 pub fn Graph.has_link(self, a: Int, b: Int) -> Bool { @has_node(a) and @neighbors[a].has(b) }
+
+// Whether each node of the graph is one of these.
+internal fn Graph.flags_for(self, nodes: [Int]) -> List<Bool> {
+  require nodes.all(node => @has_node(node))
+
+  var flags = List.filled(@node_count(), false)
+  for node in nodes { flags[node] = true }
+
+  flags
+}
+
+// The same graph with no link to or from a barred node. Every node keeps its number, and the other
+// links keep their order.
+internal fn Graph.without(self, barred: [Int]) -> Graph {
+  require barred.all(node => @has_node(node))
+
+  is_barred = @flags_for(barred)
+  neighbors = List.filled_by(@node_count(), node => {
+    @neighbors[node].filter(neighbor => not is_barred[node] and not is_barred[neighbor])
+  })
+
+  Graph { neighbors }
+}

@@ -14,3 +14,13 @@ test "a link to a node that isn't there is refused" {
 
 expect "{NoSuchNode { node: 3, node_count: 3 }}"
   == "there's no node 3 in a graph of 3 nodes, numbered from 0"
+
+test "barring nodes leaves the graph that the other links make" (
+  picks: List<(u8, u8)>,
+  barred_picks: List<u8>,
+) {
+  links = picks.map(((a, b)) => (Int(a) % 20, Int(b) % 20))
+  barred = barred_picks.map(pick => Int(pick) % 20)
+  others = links.filter(((a, b)) => not barred.has(a) and not barred.has(b))
+  expect Graph.new(20, links).without(barred).neighbors == Graph.new(20, others).neighbors
+}
