@@ -8,18 +8,20 @@ import ./graph { Graph }
 import ./rules { has_item }
 import ./schedule { Call }
 
-// The number of nodes that have the item can at most double in a round.
-pub fn by_doubling(forest: Forest) -> Int {
+// The number of nodes that have the item can at most double in a round. `goal` is how many have to
+// have it in the end, counting the starts.
+pub fn by_doubling(forest: Forest, goal: Size) -> Int {
+  proved require goal <= forest.order.size
   claim never panics
   claim terminates
-  claim is_doubling_bound(forest, result)
-  claim doubled(forest, result) >= forest.order.size
+  claim is_doubling_bound(forest, goal, result)
+  claim doubled(forest, result) >= goal
 
   var informed = forest.order.count(node => forest.is_start(node)), rounds = 0
-  while informed < forest.order.size {
-    invariant informed == doubled(forest, rounds) and is_doubling_bound(forest, rounds)
+  while informed < goal {
+    invariant informed == doubled(forest, rounds) and is_doubling_bound(forest, goal, rounds)
     invariant forest.order.is_empty() or rounds < informed
-    decreases forest.order.size - informed
+    decreases goal - informed
 
     informed *= 2
     rounds += 1
@@ -30,17 +32,20 @@ pub fn by_doubling(forest: Forest) -> Int {
 
 // The item takes a round for each link on its way to a node, and only then can that node begin on
 // the trees that hang from it, which nobody else can serve. On a tree with one start this is exact.
-pub fn by_bottleneck(forest: Forest, branches: Branches) -> Int {
-  proved require branches.knows_needs(forest) and branches.hangs.size == forest.depth.size
+//
+// The forest may have been cut down to some of its nodes, but `hangs` has to come from the whole
+// graph, as a node that was cut may be another way into a branch.
+pub fn by_bottleneck(forest: Forest, branches: Branches, hangs: [Bool]) -> Int {
+  proved require branches.knows_needs(forest) and hangs.size == forest.depth.size
   claim never panics
-  claim is_bottleneck_bound(forest, branches, result)
+  claim is_bottleneck_bound(forest, branches, hangs, result)
   claim every node in forest.order { forest.depth[node] <= result }
   claim result >= 0
-    and every node in forest.order { leaves_time_for(forest, branches, node, result) }
+    and every node in forest.order { leaves_time_for(forest, branches, hangs, node, result) }
 
   var rounds = 0
   for node in forest.order {
-    hanging = branches.longest_first[node].filter(child => branches.hangs[child])
+    hanging = branches.longest_first[node].filter(child => hangs[child])
     rounds = max(rounds, forest.depth[node] + rounds_to_serve(hanging, branches.need))
   }
 
@@ -58,23 +63,34 @@ spec fn doubled(forest: Forest, rounds: Int) -> Int {
   }
 }
 
-pub spec fn is_doubling_bound(forest: Forest, rounds: Int) -> Bool {
-  rounds == 0 or (rounds > 0 and doubled(forest, rounds - 1) < forest.order.size)
+pub spec fn is_doubling_bound(forest: Forest, goal: Int, rounds: Int) -> Bool {
+  rounds == 0 or (rounds > 0 and doubled(forest, rounds - 1) < goal)
 }
 
-spec fn hanging_from(branches: Branches, node: Int) -> List<Int> {
+spec fn hanging_from(branches: Branches, hangs: [Bool], node: Int) -> List<Int> {
   children = branches.longest_first.get(node) else return []
-  children.filter(child => branches.hangs.get(child) == true)
+  children.filter(child => hangs.get(child) == true)
 }
 
-pub spec fn is_bottleneck_bound(forest: Forest, branches: Branches, rounds: Int) -> Bool {
+pub spec fn is_bottleneck_bound(
+  forest: Forest,
+  branches: Branches,
+  hangs: [Bool],
+  rounds: Int,
+) -> Bool {
   rounds == 0 or any node in forest.order {
-    takes_rounds(hanging_from(branches, node), branches.need, rounds - forest.depth[node])
+    takes_rounds(hanging_from(branches, hangs, node), branches.need, rounds - forest.depth[node])
   }
 }
 
-spec fn leaves_time_for(forest: Forest, branches: Branches, node: Int, rounds: Int) -> Bool {
-  0 <= node < forest.depth.size and every turn, child in hanging_from(branches, node) {
+spec fn leaves_time_for(
+  forest: Forest,
+  branches: Branches,
+  hangs: [Bool],
+  node: Int,
+  rounds: Int,
+) -> Bool {
+  0 <= node < forest.depth.size and every turn, child in hanging_from(branches, hangs, node) {
     0 <= child < branches.need.size
       and forest.depth[node] + turn + 1 + branches.need[child] <= rounds
   }

@@ -119,8 +119,8 @@ pub fn plan(graph: Graph, starts: [Int]) -> Plan fails NoSuchNode {
     reaches_the_reachable(graph, starts, forest, node)
   }
 
-  by_doubling = bounds.by_doubling(forest)
-  lower_bound = max(by_doubling, bounds.by_bottleneck(forest, branches))
+  by_doubling = bounds.by_doubling(forest, forest.order.size)
+  lower_bound = max(by_doubling, bounds.by_bottleneck(forest, branches, branches.hangs))
   proof bounds.covers_distance(graph, starts, forest, lower_bound)
   proof bounds.covers_doubling(graph, starts, forest, by_doubling, lower_bound)
   prove every rival: List<List<Call>> {

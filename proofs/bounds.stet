@@ -243,7 +243,8 @@ pub proof fn no_schedule_beats(
   require forest.spans(graph, starts), branches.measures(graph, forest)
   require rules.is_schedule(graph, starts, rival)
   claim every rounds: Int {
-    if is_doubling_bound(forest, rounds) or is_bottleneck_bound(forest, branches, rounds) {
+    if is_doubling_bound(forest, forest.order.size, rounds)
+        or is_bottleneck_bound(forest, branches, branches.hangs, rounds) {
       rounds <= rival.size
     }
   }
@@ -251,14 +252,18 @@ pub proof fn no_schedule_beats(
   spec timing = timing_of(graph, starts, rival)
   timing_fits(graph, starts, forest, rival)
   prove every rounds: Int {
-    if rounds > rival.size { not is_doubling_bound(forest, rounds) }
+    if rounds > rival.size { not is_doubling_bound(forest, forest.order.size, rounds) }
   } by {
     doubling_limits(graph, forest, timing, rival.size, rounds - 1)
   }
 
   prove every rounds: Int {
     every node in forest.order {
-      if takes_rounds(hanging_from(branches, node), branches.need, rounds - forest.depth[node]) {
+      if takes_rounds(
+        hanging_from(branches, branches.hangs, node),
+        branches.need,
+        rounds - forest.depth[node],
+      ) {
         rounds <= rival.size
       }
     }
@@ -271,7 +276,7 @@ pub proof fn no_schedule_beats(
       branches,
       timing,
       node,
-      hanging_from(branches, node),
+      hanging_from(branches, branches.hangs, node),
       rounds - forest.depth[node],
     )
   }
@@ -282,7 +287,10 @@ pub proof fn is_exact_on_trees(graph: Graph, forest: Forest, branches: Branches,
   require branches.measures(graph, forest)
   require every node in forest.order { forest.is_start(node) or branches.hangs[node] }
   require rounds >= 0,
-    every node in forest.order { leaves_time_for(forest, branches, node, rounds) }
+    every node in forest.order {
+      leaves_time_for(forest, branches, branches.hangs, node, rounds)
+    }
+
   claim every node in forest.order { branches.need[node] <= rounds }
 
   prove every node in forest.order { branches.need[node] <= rounds } by {
