@@ -46,6 +46,12 @@ fn needed_links(is_wanted: [Bool], rounds: [List<Call>]) -> List<(Int, Int)> {
   links.reversed()
 }
 
+// Whichever has fewer rounds, or failing that, fewer relays.
+pub fn Routes.or_better(take self, take other: Routes) -> Routes {
+  is_better = (other.rounds.size, other.forest.order.size) < (@rounds.size, @forest.order.size)
+  if is_better { other } else { self }
+}
+
 // The nodes that are sent the item without wanting it, in order.
 pub fn Routes.relays(self, is_wanted: [Bool]) -> List<Int> {
   var nodes = List<Int>()

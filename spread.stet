@@ -7,6 +7,7 @@ import ./branches { Branches, favoring_fills_rounds, favors_by_urgency }
 import ./forest { Forest, reaches_the_reachable, reaches_the_served }
 import ./graph as graphs
 import ./matching
+import ./routes { Routes }
 import ./rules
 import ./schedule
 import ./trees
@@ -24,6 +25,22 @@ pub data Plan {
   // No schedule has fewer rounds than this. If `broadcast` has this many, it's the best possible.
   lower_bound: Int,
   // The nodes that no starting node can reach, in order. They're in no call.
+  unreached: List<Int>,
+}
+
+// A plan that only serves the wanted nodes.
+pub data ChosenPlan {
+  // The calls that spread the item, by round. Those in one round happen at the same time.
+  broadcast: List<List<Call>>,
+  // The broadcast run backward, relays included. If each node passes on its own result and all that
+  // it has been sent, every result ends at a starting node.
+  gather: List<List<Call>>,
+  // No schedule serves the wanted nodes in fewer rounds than this, by any relays that aren't
+  // barred.
+  lower_bound: Int,
+  // The nodes that are only sent the item so that they can pass it on, in order.
+  relays: List<Int>,
+  // The wanted nodes that are barred or that no starting node can reach, in order.
   unreached: List<Int>,
 }
 
@@ -139,5 +156,42 @@ pub fn plan(graph: Graph, starts: [Int]) -> Plan fails NoSuchNode {
     gather: schedule.reversed(broadcast),
     lower_bound,
     unreached: forest.unreached(),
+  }
+}
+
+// Plans how to bring an item from `starts` to the `wanted` nodes. A `barred` node is in no call,
+// even if it's a start or is wanted. Any other node may serve as a relay.
+pub fn plan_for(graph: Graph, starts: [Int], wanted: [Int], barred: [Int] = []) -> ChosenPlan
+    fails NoSuchNode {
+  // The lowest is named, so that the order of the wanted and the barred nodes can't matter.
+  unknown = starts.first_where(node => not graph.has_node(node))
+    else (wanted + barred).filter(node => not graph.has_node(node)).min()
+  if unknown is some(node) { fail NoSuchNode { node, node_count: graph.node_count() } }
+
+  is_wanted = graph.flags_for(wanted)
+  is_barred = graph.flags_for(barred)
+  open = graph.without(barred)
+  sources = starts.filter(start => not is_barred[start])
+
+  // The shortest paths to the wanted nodes. On a tree, there are no others.
+  forest = Forest.grow(open, sources)
+  branches = Branches.measure(open, forest)
+  var best = Routes.along(open, sources, is_wanted, trees.serve_longest_first(forest, branches))
+
+  goal = forest.order.count(node => forest.is_start(node) or is_wanted[node])
+  by_doubling = bounds.by_doubling(forest, goal)
+  lower_bound = max(by_doubling, bounds.by_bottleneck(best.forest, best.branches, branches.hangs))
+
+  // Trying the plan for everyone too ensures that choosing nodes never costs a round.
+  if best.rounds.size > lower_bound {
+    best = best.or_better(Routes.along(open, sources, is_wanted, plan(open, sources).broadcast))
+  }
+
+  ChosenPlan {
+    broadcast: best.rounds,
+    gather: schedule.reversed(best.rounds),
+    lower_bound,
+    relays: best.relays(is_wanted),
+    unreached: forest.unreached().filter(node => is_wanted[node]),
   }
 }

@@ -246,3 +246,80 @@ test "gathering runs the broadcast backward" {
   planned = Case { node_count: 3, links: [(0, 1), (1, 2)] }.planned()
   expect planned.gather == [[Call { from: 2, to: 1 }], [Call { from: 1, to: 0 }]]
 }
+
+// Chosen nodes
+
+fn Case.planned_for(self, wanted: [Int], barred: [Int] = []) -> ChosenPlan {
+  plan_for(Graph.new(@node_count, @links), @starts, wanted, barred)
+}
+
+// The rounds as the ticket writes them, with each round's calls in the order of their senders.
+fn written(rounds: [List<Call>]) -> List<Text> {
+  rounds.map(calls => {
+    calls.sorted_by(call => call.from).map(call => "{call.from}>{call.to}").join(" ")
+  })
+}
+
+fn path_and_fork() -> Case {
+  Case { node_count: 9, links: [(0, 1), (1, 2), (2, 3), (3, 4), (4, 5), (0, 6), (6, 7), (6, 8)] }
+}
+
+fn ring_of_six() -> Case { shape(6, (a, b) => b - a == 1 or b - a == 5) }
+
+test "a branch is measured by its wanted nodes alone" {
+  planned = path_and_fork().planned_for([1, 7, 8])
+  expect written(planned.broadcast) == ["0>6", "0>1 6>7", "6>8"]
+  expect planned.lower_bound == 3 and planned.relays == [6] and planned.unreached.is_empty()
+}
+
+test "with nobody to serve there are no rounds" {
+  nothing = ChosenPlan { broadcast: [], gather: [], lower_bound: 0, relays: [], unreached: [] }
+  expect path_and_fork().planned_for([]) == nothing
+  expect ring_of_six().planned_for([0]) == nothing
+  expect Case { node_count: 0, links: [], starts: [] }.planned_for([]) == nothing
+  expect ring_of_six().planned_for([3], [0]) == ChosenPlan { ..nothing, unreached: [3] }
+}
+
+test "a wanted, barred or starting node that isn't in the graph is refused" {
+  case = path_and_fork()
+  node = each(-1, 9, Int.min_value(), Int.max_value())
+  expect case.planned_for([1, node]) fails NoSuchNode { node, node_count: 9 }
+  expect case.planned_for([1], [2, node]) fails NoSuchNode { node, node_count: 9 }
+  expect Case { ..case, starts: [0, node] }.planned_for([]) fails NoSuchNode { node, node_count: 9 }
+}
+
+test "the order of the unknown nodes doesn't change the refusal" {
+  expect path_and_fork().planned_for(each([9, 10], [10, 9])) fails NoSuchNode { node: 9, .. }
+}
+
+test "the item goes around a barred node" {
+  direct = ring_of_six().planned_for([2])
+  expect written(direct.broadcast) == ["0>1", "1>2"] and direct.relays == [1]
+
+  detour = ring_of_six().planned_for([2], barred: [1])
+  expect written(detour.broadcast) == ["0>5", "5>4", "4>3", "3>2"]
+  expect written(detour.gather) == ["2>3", "3>4", "4>5", "5>0"]
+  expect detour.lower_bound == 4 and detour.relays == [3, 4, 5]
+}
+
+test "wanted nodes that are barred or cut off are listed once each" {
+  planned = ring_of_six().planned_for([5, 2, 1, 2, 0], barred: [1, 4])
+  expect written(planned.broadcast) == ["0>5"] and planned.lower_bound == 1
+  expect planned.relays.is_empty() and planned.unreached == [1, 2]
+}
+
+test "a barred start sends nothing, and is unreached if it's wanted" {
+  path = Case { node_count: 4, links: [(0, 1), (1, 2), (2, 3)], starts: [0, 3] }
+  planned = path.planned_for([0, 1], barred: [0])
+  expect written(planned.broadcast) == ["3>2", "2>1"] and planned.lower_bound == 2
+  expect planned.relays == [2] and planned.unreached == [0]
+}
+
+test "the bound for chosen nodes allows for a hub, but not for one that can be bypassed" {
+  // A triangle, with ten leaves on node 2.
+  expect shape(13, (a, b) => b <= 2 or a == 2).planned_for([3, 4, 5, 6, 7]).lower_bound == 6
+
+  // The shortest paths all go through node 1, but node 2 could serve the same hosts.
+  two_hubs = shape(13, (a, b) => if b <= 2 { a == 0 } else { a == 1 or a == 2 })
+  expect two_hubs.planned_for([3, 4, 5, 6, 7]).lower_bound == 3
+}
