@@ -1,4 +1,4 @@
-// A slow, plain model of the problem, written from SPEC.md. It uses none of the package's code.
+// A slow, plain model of the problem, written from the rules. It uses none of the package's code.
 // A set of nodes is a number with a bit for each, so it only suits small graphs.
 
 pub fn set_of(nodes: [Int]) -> Int {
@@ -50,9 +50,27 @@ pub fn fewest_rounds(links: [(Int, Int)], starts: [Int]) -> Int {
   rounds
 }
 
+// Tries every schedule, by any relays, until the wanted nodes that can be reached have the item.
+pub fn fewest_rounds_for(links: [(Int, Int)], starts: [Int], wanted: [Int]) -> Int {
+  goal = reachable(links, starts) & set_of(wanted)
+  var possible = Set.of([set_of(starts)]), rounds = 0
+  while not possible.any(informed => (informed & goal) == goal) {
+    for informed in possible.keys() { possible.add_all(after_one_round(links, informed)) }
+    rounds += 1
+  }
+
+  rounds
+}
+
 test "the model knows a star, a path and a square" {
   expect fewest_rounds([(0, 1), (0, 2), (0, 3)], [0]) == 3
   expect fewest_rounds([(0, 1), (1, 2), (2, 3)], [1]) == 2
   expect fewest_rounds([(0, 1), (1, 2), (2, 3), (3, 0)], [0]) == 2
   expect fewest_rounds([(1, 2)], [0]) == 0
+}
+
+test "the model only waits for the wanted nodes that it can reach" {
+  expect fewest_rounds_for([(0, 1), (0, 2), (0, 3)], [0], [1, 3, 4]) == 2
+  expect fewest_rounds_for([(0, 1), (1, 2), (2, 3)], [0], [2]) == 2
+  expect fewest_rounds_for([(0, 1)], [0], []) == 0
 }

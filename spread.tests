@@ -323,3 +323,118 @@ test "the bound for chosen nodes allows for a hub, but not for one that can be b
   two_hubs = shape(13, (a, b) => if b <= 2 { a == 0 } else { a == 1 or a == 2 })
   expect two_hubs.planned_for([3, 4, 5, 6, 7]).lower_bound == 3
 }
+
+data Choice { wanted: List<Int>, barred: List<Int> }
+
+// The lists may have repeats, starts and nodes in common. Few or most nodes may be wanted.
+fn drawn_choice(case: Case, seed: u64) -> Choice {
+  var rng = random.new(~seed)
+  count = case.node_count
+  wanted = List.filled_by(rng.below([5, count, 3 * count][rng.below(3)]), _ => rng.below(count))
+  Choice { wanted, barred: List.filled_by(rng.below(2 + count / 6), _ => rng.below(count)) }
+}
+
+fn Case.without(self, barred: [Int]) -> Case {
+  Case {
+    node_count: @node_count,
+    links: @links.filter(((a, b)) => not barred.has(a) and not barred.has(b)),
+    starts: @starts.filter(start => not barred.has(start)),
+  }
+}
+
+// Plays the calls out. `open` has no barred node's links, so a call with one in it fails here.
+fn expect_sound_delivery(open: Case, wanted: [Int], planned: ChosenPlan) {
+  var informed = Set.of(open.starts), may_call = Set.of(open.starts), senders = Set<Int>()
+  for calls in planned.broadcast {
+    expect_can_share_a_round(open, calls)
+    for call in calls { expect may_call.has(call.from) and not informed.has(call.to) }
+
+    // A node that lets a round go by makes no more calls.
+    may_call = Set.of(calls.map(call => call.from) + calls.map(call => call.to))
+    informed.extend(calls.map(call => call.to))
+    senders.extend(calls.map(call => call.from))
+  }
+
+  reachable = open.reachable()
+  for node in wanted { expect informed.has(node) == reachable.has(node) }
+  expect planned.unreached == Set.of(wanted).difference(reachable).keys().sorted()
+  expect planned.relays == informed.difference(Set.of(wanted + open.starts)).keys().sorted()
+  expect planned.relays.all(relay => senders.has(relay))
+}
+
+fn expect_gathers_the_wanted(open: Case, wanted: [Int], planned: ChosenPlan) {
+  served = Set.of(wanted).intersection(open.reachable())
+  var held = List.filled_by(open.node_count, node => Set.of([node]).intersection(served))
+  for calls in planned.gather {
+    for call in calls {
+      results = replace(edit held[call.from], Set())
+      held[call.to].add_all(results)
+    }
+  }
+
+  expect Set.of(open.starts.flat_map(start => held[start].keys())) == served
+  turned = planned.gather.map(calls => calls.map(call => Call { from: call.to, to: call.from }))
+  expect turned.reversed() == planned.broadcast
+}
+
+fn expect_bound_is_of_use(open: Case, wanted: [Int], lower_bound: Int) {
+  neighbors = open.neighbors()
+  var within_reach = Set.of(open.starts), most_informed = within_reach.size
+  for _ in 0..lower_bound {
+    for node in within_reach.keys() { within_reach.extend(neighbors[node]) }
+    most_informed = min(2 * most_informed, open.node_count)
+  }
+
+  goal = Set.of(wanted + open.starts).intersection(open.reachable())
+  expect within_reach.has_all(goal) and most_informed >= goal.size
+}
+
+// Returns the plan, for any further checks.
+fn expect_sound_for(case: Case, choice: Choice) -> ChosenPlan {
+  planned = case.planned_for(choice.wanted, choice.barred)
+  open = case.without(choice.barred)
+  expect_sound_delivery(open, choice.wanted, planned)
+  expect_gathers_the_wanted(open, choice.wanted, planned)
+  expect_bound_is_of_use(open, choice.wanted, planned.lower_bound)
+  expect 0 <= planned.lower_bound <= planned.broadcast.size <= open.planned().broadcast.size
+  planned
+}
+
+fn fewest_rounds_for(case: Case, choice: Choice) -> Int {
+  open = case.without(choice.barred)
+  model.fewest_rounds_for(open.links, open.starts, choice.wanted)
+}
+
+test "a plan for chosen nodes keeps the rules on any small graph" (seed: u64) {
+  case = small_case(seed)
+  choice = drawn_choice(case, seed)
+  expect expect_sound_for(case, choice).lower_bound <= fewest_rounds_for(case, choice)
+}
+
+test "a plan for chosen nodes keeps the rules on graphs of up to 300 nodes" (seed: u64) {
+  case = larger_case(seed)
+  _ = expect_sound_for(case, drawn_choice(case, seed))
+}
+
+test "on a tree with one start, the wanted nodes are served in the fewest rounds" (
+  picks: [u8; 9],
+  seed: u64,
+) {
+  // Node 10 is linked to all the others, so it's only a tree once that's barred.
+  links = List.filled_by(picks.size, i => (i + 1, Int(picks[i]) % (i + 1)))
+  spokes = List.filled_by(10, node => (node, 10))
+  case = Case { node_count: 11, links: spokes + links, starts: [10, Int(seed % 10)] }
+  var choice = drawn_choice(case, seed)
+  choice.barred.push(10)
+  planned = expect_sound_for(case, choice)
+  expect planned.broadcast.size == planned.lower_bound == fewest_rounds_for(case, choice)
+}
+
+test "order and repeats make no difference to a plan for chosen nodes" (seed: u64) {
+  case = each(small_case(seed), larger_case(seed))
+  Choice { wanted, barred } = drawn_choice(case, seed)
+  links = case.links + case.links.map(((a, b)) => (b, a)).reversed()
+  repeated = Case { ..case, links, starts: case.starts + case.starts.reversed() }
+  expect repeated.planned_for(wanted.reversed() + wanted, barred.reversed() + barred)
+    == case.planned_for(wanted, barred)
+}
