@@ -89,7 +89,7 @@ pub fn Branches.by_urgency(self, forest: Forest) -> List<Int> {
 // Breaks ties so that nodes with nearby numbers, which are often linked, come far apart. Otherwise
 // the hub of a wheel would work its way along the rim, calling nodes that were about to hear
 // anyway. The factor is 2^64 divided by the golden ratio.
-fn scattered(node: Int) -> u64 { u64(node) *% 0x9e37_79b9_7f4a_7c15 }
+pub fn scattered(node: Int) -> u64 { u64(node) *% 0x9e37_79b9_7f4a_7c15 }
 
 pub spec fn Branches.is_most_urgent_first(self, forest: Forest, nodes: [Int]) -> Bool {
   every i in 0..nodes.size {

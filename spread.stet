@@ -10,6 +10,7 @@ import ./matching
 import ./routes { Routes }
 import ./rules
 import ./schedule
+import ./sharing
 import ./trees
 
 pub type Graph = graphs.Graph
@@ -181,6 +182,11 @@ pub fn plan_for(graph: Graph, starts: [Int], wanted: [Int], barred: [Int] = []) 
   goal = forest.order.count(node => forest.is_start(node) or is_wanted[node])
   by_doubling = bounds.by_doubling(forest, goal)
   lower_bound = max(by_doubling, bounds.by_bottleneck(best.forest, best.branches, branches.hangs))
+
+  if best.rounds.size > lower_bound {
+    shared = matching.match_rounds(open, sources, sharing.by_urgency(open, forest, is_wanted))
+    best = best.or_better(Routes.along(open, sources, is_wanted, shared))
+  }
 
   // Trying the plan for everyone too ensures that choosing nodes never costs a round.
   if best.rounds.size > lower_bound {

@@ -438,3 +438,72 @@ test "order and repeats make no difference to a plan for chosen nodes" (seed: u6
   expect repeated.planned_for(wanted.reversed() + wanted, barred.reversed() + barred)
     == case.planned_for(wanted, barred)
 }
+
+// The plan's rounds once the nodes are numbered at random and the links are shuffled.
+fn shuffled_rounds_for(case: Case, choice: Choice, seed: u64) -> Int {
+  var rng = random.new(seed), number = List.filled_by(case.node_count, node => node)
+  rng.shuffle(edit number)
+  var links = case.links.map(((a, b)) => (number[a], number[b]))
+  rng.shuffle(edit links)
+  shuffled = Case { ..case, links, starts: case.starts.map(node => number[node]) }
+  wanted = choice.wanted.map(node => number[node])
+  planned = shuffled.planned_for(wanted, choice.barred.map(node => number[node]))
+  planned.broadcast.size
+}
+
+// The spines are 0 to 3, the leaves are 4 to 35, and each leaf has the next 40 hosts.
+fn leaf_and_spine(start: Int) -> Case {
+  uplinks = List.filled_by(4 * 32, i => (i / 32, 4 + i % 32))
+  host_links = List.filled_by(32 * 40, i => (4 + i / 40, 36 + i))
+  Case { node_count: 1316, links: uplinks + host_links, starts: [start] }
+}
+
+fn last_hosts() -> Choice {
+  Choice { wanted: List.filled_by(32, i => 75 + 40 * i), barred: [] }
+}
+
+fn all_hosts() -> Choice {
+  Choice { wanted: List.filled_by(1280, i => 36 + i), barred: [] }
+}
+
+test "wanted nodes that are all linked need no relay" {
+  planned = shape(1000, (_, _) => true).planned_for([100, 200, 300, 400, 500, 600, 700])
+  expect planned.broadcast.map(calls => calls.size) == [1, 2, 4]
+  expect planned.relays.is_empty() and planned.lower_bound == 3
+}
+
+test "spines share the work" {
+  expect expect_sound_for(leaf_and_spine(36), last_hosts()).broadcast.size == 12
+  expect expect_sound_for(leaf_and_spine(36), all_hosts()).broadcast.size == 51
+}
+
+test "spines share the work however the nodes are numbered" (seed: u64) {
+  expect shuffled_rounds_for(leaf_and_spine(36), last_hosts(), seed) <= 14
+  expect shuffled_rounds_for(leaf_and_spine(36), all_hosts(), seed) <= 53
+}
+
+test "spines share the work when one is the start, and the others are on no shortest path" (
+  seed: u64,
+) {
+  // On its own, the first spine would take 72 rounds.
+  expect shuffled_rounds_for(leaf_and_spine(0), all_hosts(), seed) <= 52
+}
+
+test "the other spines share the work of one that's barred" (seed: u64) {
+  expect shuffled_rounds_for(leaf_and_spine(36), Choice { ..all_hosts(), barred: [0] }, seed) <= 55
+}
+
+test "hubs share their hosts" {
+  hubs = shape(45, (a, b) => if b <= 4 { a == 0 } else { 1 <= a <= 4 })
+  planned = expect_sound_for(hubs, Choice { wanted: List.filled_by(40, i => 5 + i), barred: [] })
+  expect planned.broadcast.size == 13 and planned.relays == [1, 2, 3, 4]
+}
+
+test "spines share the work when the hosts of a leaf are linked in a row" {
+  network = leaf_and_spine(36)
+  rows = all_hosts().wanted.filter(host => (host - 36) % 40 > 0).map(host => (host - 1, host))
+  planned = expect_sound_for(Case { ..network, links: network.links + rows }, all_hosts())
+
+  // The last leaf hears in round 11, and 40 hosts in a row need 7 more, as on a wheel.
+  expect planned.broadcast.size <= 20
+}

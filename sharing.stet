@@ -1,0 +1,61 @@
+// Ranks the nodes for a matching that only has to serve the wanted ones, so that relays which stand
+// side by side are called early enough to share the work.
+//
+// The breadth-first forest can't show that. It gives all of a network's leaves to the first spine
+// that it finds, and the other spines then seem to have nothing beyond them.
+
+import ./branches { scattered }
+import ./forest { Forest }
+import ./graph { Graph }
+
+// The work that a node has been picked for.
+type Share {
+  // Whether it's wanted, or has been picked.
+  is_needed: Bool,
+  // How many neighbors have picked it.
+  load: Int = 0,
+  // About how many rounds it would take to serve them, and those that picked them in turn.
+  urgency: Int = 0,
+  // The same, for just the neighbors that are farther from the starts than it is.
+  outward_urgency: Int = 0,
+}
+
+// The reachable nodes, most urgent first. From the farthest inward, each node that's needed picks
+// the neighbor that could call it soonest, which is then needed too. The picks only set the order,
+// and the matching decides who really calls whom.
+pub fn by_urgency(graph: Graph, forest: Forest, is_wanted: [Bool]) -> List<Int> {
+  var shares = is_wanted.map(is_needed => Share { is_needed })
+  for node in reverse forest.order {
+    if forest.is_start(node) or not shares[node].is_needed { continue }
+    Share { urgency, outward_urgency, .. } = shares[node]
+    sender = soonest_sender(graph, forest, shares, node)
+    edit share = shares[sender]
+    share.is_needed = true
+    share.load += 1
+
+    // Urgency only adds up along picks that lead inward. Otherwise a row of nodes that pick each
+    // other, as on a wheel's rim, would pass for one long branch, and be called in order.
+    if forest.depth[sender] < forest.depth[node] {
+      share.urgency = max(share.urgency, urgency) + 1
+      share.outward_urgency = max(share.outward_urgency, urgency) + 1
+    } else {
+      share.urgency = max(share.urgency, outward_urgency) + 1
+    }
+  }
+
+  forest.order.sorted_by(
+    node => (not shares[node].is_needed, -shares[node].urgency, scattered(node))
+  )
+}
+
+// A neighbor takes a round for each link from a start, and one for each node that has picked it
+// already. The node's own children come last, since they may have no other way to get the item.
+fn soonest_sender(graph: Graph, forest: Forest, shares: [Share], node: Int) -> Int {
+  soonest = graph.neighbors[node].min_by(sender => {
+    is_child = forest.parent[sender] == node
+    depth = forest.depth[sender]
+    (is_child, depth + shares[sender].load, not shares[sender].is_needed, depth, scattered(sender))
+  })
+
+  soonest else panic("a node that isn't a start has a parent")
+}
