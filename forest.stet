@@ -96,6 +96,13 @@ pub spec fn Forest.spans(self, graph: Graph, starts: [Int]) -> Bool {
   }
 }
 
+// Whether this is the whole forest, or that with some of its branches cut off.
+pub spec fn Forest.is_cut_from(self, whole: Forest) -> Bool {
+  @depth.size == whole.depth.size and every node, links in @depth {
+    links < 0 or (links == whole.depth[node] and @parent[node] == whole.parent[node])
+  }
+}
+
 // The node's forebear at that depth, or the node itself if it's no deeper.
 pub spec fn Forest.ancestor(self, node: Int, level: Int) -> Int {
   decreases @depth.get(node) else 0

@@ -51,12 +51,16 @@ pub spec fn never_repeats(starts: [Int], rounds: [List<Call>]) -> Bool {
   }
 }
 
-// Whether the rounds could be carried out, and would get the job done. They may waste calls.
-pub spec fn is_schedule(graph: Graph, starts: [Int], rounds: [List<Call>]) -> Bool {
+// Whether the rounds could be carried out. They may waste calls.
+pub spec fn is_feasible(graph: Graph, starts: [Int], rounds: [List<Call>]) -> Bool {
   follows_links(graph, rounds)
     and sends_after_receiving(starts, rounds)
     and has_one_call_at_a_time(rounds)
-    and leaves_nobody_out(graph, starts, rounds)
+}
+
+// Whether they'd also get the item to everyone.
+pub spec fn is_schedule(graph: Graph, starts: [Int], rounds: [List<Call>]) -> Bool {
+  is_feasible(graph, starts, rounds) and leaves_nobody_out(graph, starts, rounds)
 }
 
 // Whether these calls could be made together once the first `done` rounds are over, with none

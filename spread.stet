@@ -138,18 +138,23 @@ pub fn plan(graph: Graph, starts: [Int]) -> Plan fails NoSuchNode {
   }
 
   by_doubling = bounds.by_doubling(forest, forest.order.size)
-  lower_bound = max(by_doubling, bounds.by_bottleneck(forest, branches, branches.hangs))
+  by_bottleneck = bounds.by_bottleneck(forest, branches, branches.hangs)
+  lower_bound = max(by_doubling, by_bottleneck)
   proof bounds.covers_distance(graph, starts, forest, lower_bound)
   proof bounds.covers_doubling(graph, starts, forest, by_doubling, lower_bound)
   prove every rival: List<List<Call>> {
     if rules.is_schedule(graph, starts, rival) { rival.size >= lower_bound }
   } by {
-    bounds.no_schedule_beats(graph, starts, forest, branches, rival)
+    reaches_the_served(graph, starts, forest, rival)
+    bounds.no_schedule_beats_doubling(graph, starts, forest, forest.order.size, by_doubling, rival)
+    bounds.no_schedule_beats_bottleneck(
+      graph, starts, forest, branches, forest, branches, by_bottleneck, rival,
+    )
   }
 
   prove if rules.is_tree(graph, starts) { broadcast.size <= lower_bound } by {
     trees.tree_is_recognized(graph, starts, forest, branches)
-    bounds.is_exact_on_trees(graph, forest, branches, lower_bound)
+    bounds.is_exact_on_trees(forest, branches, branches.hangs, lower_bound)
   }
 
   Plan {

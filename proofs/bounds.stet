@@ -42,27 +42,42 @@ spec fn first_hears(graph: Graph, starts: [Int], rival: [List<Call>], node: Int)
 // All that the bounds need to know of a schedule: when each node first hears, and from whom.
 spec data Timing { round_count: Int, arrival: List<Int>, informer: List<Int> }
 
-spec fn Timing.fits(self, graph: Graph, forest: Forest) -> Bool {
+spec fn Timing.fits(self, graph: Graph, starts: [Int]) -> Bool {
   count = graph.neighbors.size
-  forest.depth.size == count
-    and @arrival.size == count
+  @arrival.size == count
     and @informer.size == count
     and @round_count >= 0
-    and (every node, links in forest.depth {
-      links < 0 or (0 <= @arrival[node] <= @round_count and (@arrival[node] == 0) == (links == 0))
-    })
-    and (every node, links in forest.depth {
-      links <= 0
-        or (0 <= @informer[node] < count
+    and (every node, round in @arrival { round >= 0 and (round == 0) == starts.has(node) })
+    and (every node, round in @arrival {
+      if 0 < round <= @round_count {
+        0 <= @informer[node] < count
           and graph.has_link(node, @informer[node])
-          and forest.depth[@informer[node]] >= 0
-          and @arrival[@informer[node]] < @arrival[node])
+          and @arrival[@informer[node]] < round
+      }
     })
     and every a in 0..count {
       every b in 0..count {
-        if a != b and forest.depth[a] > 0 and forest.depth[b] > 0 and @arrival[a] == @arrival[b] {
+        if a != b and 0 < @arrival[a] <= @round_count and @arrival[a] == @arrival[b] {
           @informer[a] != @informer[b]
         }
+      }
+    }
+}
+
+spec fn Timing.informs(self, node: Int) -> Bool {
+  0 <= node < @arrival.size and @arrival[node] <= @round_count
+}
+
+// Whether each marked node of the forest hears from its parent, and has its children marked too.
+spec fn Timing.follows(self, forest: Forest, is_marked: [Bool]) -> Bool {
+  forest.depth.size == @arrival.size
+    and @informer.size == @arrival.size
+    and is_marked.size == @arrival.size
+    and every node, links in forest.depth {
+      if links > 0 and is_marked[node] {
+        0 < @arrival[node] <= @round_count
+          and @informer[node] == forest.parent[node]
+          and every child in forest.children[node] { is_marked[child] }
       }
     }
 }
@@ -77,22 +92,43 @@ spec fn timing_of(graph: Graph, starts: [Int], rival: [List<Call>]) -> Timing {
 }
 
 proof fn has_informer(graph: Graph, starts: [Int], rival: [List<Call>], node: Int) {
-  require rules.is_schedule(graph, starts, rival), has_item(starts, rival, rival.size, node)
+  require rules.is_feasible(graph, starts, rival), has_item(starts, rival, rival.size, node)
   claim first_hears(graph, starts, rival, node)
 
   spec round = arrival(starts, rival, node)
   if round > 0 { prove not has_item(starts, rival, round - 1, node) }
 }
 
-proof fn timing_fits(graph: Graph, starts: [Int], forest: Forest, rival: [List<Call>]) {
-  require forest.spans(graph, starts), rules.is_schedule(graph, starts, rival)
-  claim timing_of(graph, starts, rival).fits(graph, forest)
+proof fn timing_fits(graph: Graph, starts: [Int], rival: [List<Call>]) {
+  require rules.is_feasible(graph, starts, rival)
 
-  prove every node, links in forest.depth {
-    if links >= 0 { first_hears(graph, starts, rival, node) }
+  spec timing = timing_of(graph, starts, rival)
+  claim timing.fits(graph, starts)
+  claim every node in 0..graph.neighbors.size {
+    timing.informs(node) == has_item(starts, rival, rival.size, node)
+  }
+
+  prove every node in 0..graph.neighbors.size {
+    if arrival(starts, rival, node) <= rival.size { first_hears(graph, starts, rival, node) }
   } by {
-    reaches_the_served(graph, starts, forest, rival)
     has_informer(graph, starts, rival, node)
+  }
+}
+
+proof fn takes_a_round_per_link(
+  graph: Graph,
+  starts: [Int],
+  forest: Forest,
+  timing: Timing,
+  node: Int,
+) {
+  require forest.spans(graph, starts), timing.fits(graph, starts), timing.informs(node)
+  decreases timing.arrival[node]
+  claim 0 <= forest.depth[node] <= timing.arrival[node]
+
+  if timing.arrival[node] > 0 {
+    takes_a_round_per_link(graph, starts, forest, timing, timing.informer[node])
+    prove graph.has_link(timing.informer[node], node)
   }
 }
 
@@ -102,8 +138,8 @@ spec fn informed_after(forest: Forest, timing: Timing, done: Int) -> List<Int> {
   forest.order.filter(node => timing.arrival.get(node) is some(round) and round <= done)
 }
 
-proof fn at_most_doubles(graph: Graph, forest: Forest, timing: Timing, done: Int) {
-  require timing.fits(graph, forest), done >= 0
+proof fn at_most_doubles(graph: Graph, starts: [Int], forest: Forest, timing: Timing, done: Int) {
+  require forest.spans(graph, starts), timing.fits(graph, starts), 0 <= done < timing.round_count
   claim informed_after(forest, timing, done + 1).size
     <= 2 * informed_after(forest, timing, done).size
 
@@ -112,60 +148,121 @@ proof fn at_most_doubles(graph: Graph, forest: Forest, timing: Timing, done: Int
     == informed_after(forest, timing, done).size + newcomers.size
   prove newcomers.all_distinct(node => node)
   prove every node in newcomers {
-    forest.depth[node] > 0
-      and forest.order.has(timing.informer[node])
+    forest.order.has(timing.informer[node])
       and informed_after(forest, timing, done).has(timing.informer[node])
+  } by {
+    takes_a_round_per_link(graph, starts, forest, timing, timing.informer[node])
   }
 
   pigeonhole(newcomers, node => timing.informer[node], informed_after(forest, timing, done))
 }
 
-proof fn doubling_limits(graph: Graph, forest: Forest, timing: Timing, done: Int, later: Int) {
-  require timing.fits(graph, forest), 0 <= done <= later
-  decreases later
-  claim informed_after(forest, timing, done).size <= doubled(forest, later)
-
-  if later > 0 {
-    doubling_limits(graph, forest, timing, min(done, later - 1), later - 1)
-  }
-
-  if done == later and done > 0 { at_most_doubles(graph, forest, timing, done - 1) }
-}
-
-// Bottlenecks
-
-proof fn takes_a_round_per_link(
+proof fn doubling_limits(
   graph: Graph,
   starts: [Int],
   forest: Forest,
   timing: Timing,
-  node: Int,
+  done: Int,
+  later: Int,
 ) {
-  require forest.spans(graph, starts), timing.fits(graph, forest)
-  require graph.has_node(node), forest.depth[node] >= 0
-  decreases timing.arrival[node]
-  claim timing.arrival[node] >= forest.depth[node]
+  require forest.spans(graph, starts), timing.fits(graph, starts)
+  require 0 <= done <= later, done <= timing.round_count
+  decreases later
+  claim informed_after(forest, timing, done).size <= doubled(forest, later)
 
-  if forest.depth[node] > 0 {
-    takes_a_round_per_link(graph, starts, forest, timing, timing.informer[node])
+  if later > 0 {
+    doubling_limits(graph, starts, forest, timing, min(done, later - 1), later - 1)
+  }
+
+  if done == later and done > 0 { at_most_doubles(graph, starts, forest, timing, done - 1) }
+}
+
+pub proof fn no_schedule_beats_doubling(
+  graph: Graph,
+  starts: [Int],
+  forest: Forest,
+  goal: Int,
+  rounds: Int,
+  rival: [List<Call>],
+) {
+  require forest.spans(graph, starts), is_doubling_bound(forest, goal, rounds)
+  require rules.is_feasible(graph, starts, rival)
+  require goal <= forest.order.count(node => has_item(starts, rival, rival.size, node))
+  claim rounds <= rival.size
+
+  spec timing = timing_of(graph, starts, rival)
+  timing_fits(graph, starts, rival)
+  if rounds > rival.size {
+    doubling_limits(graph, starts, forest, timing, rival.size, rounds - 1)
+    prove goal <= informed_after(forest, timing, rival.size).size
   }
 }
+
+// Bottlenecks. `kept` is the breadth-first forest, perhaps with some branches cut off.
 
 // The only others who could tell it are its children, and they have to hear from it.
 proof fn hears_from_parent(
   graph: Graph,
+  starts: [Int],
   forest: Forest,
   branches: Branches,
   timing: Timing,
   node: Int,
 ) {
-  require branches.measures(graph, forest), timing.fits(graph, forest)
-  require graph.has_node(node), forest.depth[node] >= 0, branches.hangs[node]
+  require forest.spans(graph, starts), branches.measures(graph, forest), timing.fits(graph, starts)
+  require timing.informs(node), forest.depth[node] >= 0, branches.hangs[node]
   decreases timing.arrival[node]
   claim timing.informer[node] == forest.parent[node]
 
+  prove forest.order.has(node)
+
   if timing.informer[node] != forest.parent[node] {
-    hears_from_parent(graph, forest, branches, timing, timing.informer[node])
+    hears_from_parent(graph, starts, forest, branches, timing, timing.informer[node])
+  }
+}
+
+spec fn Timing.informs_the_leaves(self, kept: Forest) -> Bool {
+  every node, links in kept.depth {
+    if links > 0 and kept.children[node].is_empty() { @informs(node) }
+  }
+}
+
+// A schedule that informs a leaf needn't use the nodes above it, unless they hang. But it can't
+// get there any sooner than they would.
+proof fn leads_to_a_leaf(
+  graph: Graph,
+  starts: [Int],
+  forest: Forest,
+  branches: Branches,
+  kept: Forest,
+  timing: Timing,
+  node: Int,
+) {
+  require forest.spans(graph, starts), branches.measures(graph, forest), timing.fits(graph, starts)
+  require kept.is_cut_from(forest), timing.informs_the_leaves(kept)
+  require graph.has_node(node), kept.depth[node] > 0
+  decreases kept.order.size - kept.depth[node]
+  claim kept.depth[node] <= timing.round_count
+  claim if branches.hangs[node] {
+    timing.informs(node) and every child in kept.children[node] { branches.hangs[child] }
+  }
+
+  prove forest.order.has(node) and kept.order.has(node)
+  prove every child in kept.children[node] {
+    kept.depth[child] == kept.depth[node] + 1
+      and forest.parent[child] == node
+      and graph.has_link(node, child)
+      and if branches.hangs[node] { branches.hangs[child] }
+  }
+
+  if kept.children[node].first() is some(child) {
+    prove kept.order.has(child)
+    leads_to_a_leaf(graph, starts, forest, branches, kept, timing, child)
+    if branches.hangs[node] {
+      hears_from_parent(graph, starts, forest, branches, timing, child)
+    }
+  } else {
+    takes_a_round_per_link(graph, starts, forest, timing, node)
   }
 }
 
@@ -184,27 +281,30 @@ proof fn serves_one_at_a_time(
   starts: [Int],
   forest: Forest,
   branches: Branches,
+  is_marked: [Bool],
   timing: Timing,
   node: Int,
   children: [Int],
   rounds: Int,
 ) {
-  require forest.spans(graph, starts), branches.measures(graph, forest), timing.fits(graph, forest)
-  require graph.has_node(node), forest.depth[node] >= 0
+  require branches.knows_needs(forest),
+    timing.fits(graph, starts),
+    timing.follows(forest, is_marked)
+  require timing.informs(node), forest.depth[node] >= 0
   require are_children(children, node, forest.parent), is_longest_first(children, branches.need)
-  require every child in children { branches.hangs[child] }
+  require every child in children { is_marked[child] }
   require takes_rounds(children, branches.need, rounds)
   decreases forest.order.size - forest.depth[node]
   claim timing.arrival[node] + rounds <= timing.round_count
 
   prove every child in children {
     timing.informer[child] == node
+      and timing.arrival[node] < timing.arrival[child] <= timing.round_count
       and timing.arrival[child] + branches.need[child] <= timing.round_count
   } by {
     prove forest.depth[child] == forest.depth[node] + 1 and forest.order.has(child)
-    hears_from_parent(graph, forest, branches, timing, child)
-    prove every below in branches.longest_first[child] { branches.hangs[below] } by {
-      prove graph.has_link(child, below)
+    prove every below in branches.longest_first[child] { is_marked[below] } by {
+      prove forest.children[child].has(below)
     }
 
     serves_one_at_a_time(
@@ -212,6 +312,7 @@ proof fn serves_one_at_a_time(
       starts,
       forest,
       branches,
+      is_marked,
       timing,
       child,
       branches.longest_first[child],
@@ -233,69 +334,72 @@ proof fn serves_one_at_a_time(
   }
 }
 
-pub proof fn no_schedule_beats(
+pub proof fn no_schedule_beats_bottleneck(
   graph: Graph,
   starts: [Int],
   forest: Forest,
   branches: Branches,
+  kept: Forest,
+  kept_branches: Branches,
+  rounds: Int,
   rival: [List<Call>],
 ) {
   require forest.spans(graph, starts), branches.measures(graph, forest)
-  require rules.is_schedule(graph, starts, rival)
-  claim every rounds: Int {
-    if is_doubling_bound(forest, forest.order.size, rounds)
-        or is_bottleneck_bound(forest, branches, branches.hangs, rounds) {
-      rounds <= rival.size
-    }
+  require kept.is_cut_from(forest), kept_branches.knows_needs(kept)
+  require is_bottleneck_bound(kept, kept_branches, branches.hangs, rounds)
+  require rules.is_feasible(graph, starts, rival)
+  require every node, links in kept.depth {
+    if links > 0 and kept.children[node].is_empty() { has_item(starts, rival, rival.size, node) }
   }
+
+  claim rounds <= rival.size
 
   spec timing = timing_of(graph, starts, rival)
-  timing_fits(graph, starts, forest, rival)
-  prove every rounds: Int {
-    if rounds > rival.size { not is_doubling_bound(forest, forest.order.size, rounds) }
-  } by {
-    doubling_limits(graph, forest, timing, rival.size, rounds - 1)
-  }
-
-  prove every rounds: Int {
-    every node in forest.order {
-      if takes_rounds(
-        hanging_from(branches, branches.hangs, node),
-        branches.need,
-        rounds - forest.depth[node],
-      ) {
-        rounds <= rival.size
-      }
+  spec hangs = branches.hangs
+  timing_fits(graph, starts, rival)
+  prove timing.informs_the_leaves(kept)
+  prove every node, links in kept.depth {
+    if links > 0 {
+      links <= rival.size
+        and if hangs[node] {
+          0 < timing.arrival[node] <= timing.round_count
+            and timing.informer[node] == kept.parent[node]
+            and every child in kept.children[node] { hangs[child] }
+        }
     }
   } by {
-    takes_a_round_per_link(graph, starts, forest, timing, node)
-    serves_one_at_a_time(
-      graph,
-      starts,
-      forest,
-      branches,
-      timing,
-      node,
-      hanging_from(branches, branches.hangs, node),
-      rounds - forest.depth[node],
-    )
+    leads_to_a_leaf(graph, starts, forest, branches, kept, timing, node)
+    if hangs[node] {
+      hears_from_parent(graph, starts, forest, branches, timing, node)
+    }
+  }
+
+  prove timing.follows(kept, hangs)
+  prove every node in kept.order {
+    hanging = hanging_from(kept_branches, hangs, node)
+    if takes_rounds(hanging, kept_branches.need, rounds - kept.depth[node]) { rounds <= rival.size }
+  } by {
+    spec hanging = hanging_from(kept_branches, hangs, node)
+    spec left = rounds - kept.depth[node]
+    if hanging.first() is some(child) and takes_rounds(hanging, kept_branches.need, left) {
+      prove kept.parent[child] == node and kept.depth[child] > 0 and timing.informs(node)
+      takes_a_round_per_link(graph, starts, forest, timing, node)
+      serves_one_at_a_time(graph, starts, kept, kept_branches, hangs, timing, node, hanging, left)
+    }
   }
 }
 
 // When all of a start's branches hang, the bottleneck at that start is all that it needs.
-pub proof fn is_exact_on_trees(graph: Graph, forest: Forest, branches: Branches, rounds: Int) {
-  require branches.measures(graph, forest)
-  require every node in forest.order { forest.is_start(node) or branches.hangs[node] }
+pub proof fn is_exact_on_trees(forest: Forest, branches: Branches, hangs: [Bool], rounds: Int) {
+  require branches.knows_needs(forest), hangs.size == forest.depth.size
+  require every node in forest.order { forest.is_start(node) or hangs[node] }
   require rounds >= 0,
-    every node in forest.order {
-      leaves_time_for(forest, branches, branches.hangs, node, rounds)
-    }
-
+    every node in forest.order { leaves_time_for(forest, branches, hangs, node, rounds) }
   claim every node in forest.order { branches.need[node] <= rounds }
 
   prove every node in forest.order { branches.need[node] <= rounds } by {
     prove every child in branches.longest_first[node] {
-      forest.depth[child] > 0 and forest.order.has(child) and branches.hangs[child]
+      forest.depth[child] > 0 and forest.order.has(child) and hangs[child]
     }
   }
 }
