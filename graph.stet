@@ -71,6 +71,8 @@ pub fn Graph.has_link(self, a: Int, b: Int) -> Bool { @has_node(a) and @neighbor
 // Whether each node of the graph is one of these.
 internal fn Graph.flags_for(self, nodes: [Int]) -> List<Bool> {
   require nodes.all(node => @has_node(node))
+  claim never panics
+  claim result.size == @node_count() and every node, flag in result { flag == nodes.has(node) }
 
   var flags = List.filled(@node_count(), false)
   for node in nodes { flags[node] = true }
@@ -82,6 +84,13 @@ internal fn Graph.flags_for(self, nodes: [Int]) -> List<Bool> {
 // links keep their order.
 internal fn Graph.without(self, barred: [Int]) -> Graph {
   require barred.all(node => @has_node(node))
+  claim never panics
+  claim result.node_count() == @node_count()
+  claim every a: Int {
+    every b: Int {
+      result.has_link(a, b) == (@has_link(a, b) and not barred.has(a) and not barred.has(b))
+    }
+  }
 
   is_barred = @flags_for(barred)
   neighbors = List.filled_by(@node_count(), node => {

@@ -24,8 +24,19 @@ type Share {
 // the neighbor that could call it soonest, which is then needed too. The picks only set the order,
 // and the matching decides who really calls whom.
 pub fn by_urgency(graph: Graph, forest: Forest, is_wanted: [Bool]) -> List<Int> {
+  proved require is_linked_to_parents(graph, forest) and is_wanted.size == graph.node_count()
+  claim never panics
+  claim is_permutation(result, forest.order)
+
   var shares = is_wanted.map(is_needed => Share { is_needed })
-  for node in reverse forest.order {
+  for at, node in reverse forest.order {
+    invariant shares.size == is_wanted.size and every share in shares {
+      picks = forest.order.size - at
+      0 <= share.load <= picks
+        and 0 <= share.urgency <= picks
+        and 0 <= share.outward_urgency <= picks
+    }
+
     if forest.is_start(node) or not shares[node].is_needed { continue }
     Share { urgency, outward_urgency, .. } = shares[node]
     sender = soonest_sender(graph, forest, shares, node)
@@ -51,6 +62,12 @@ pub fn by_urgency(graph: Graph, forest: Forest, is_wanted: [Bool]) -> List<Int> 
 // A neighbor takes a round for each link from a start, and one for each node that has picked it
 // already. The node's own children come last, since they may have no other way to get the item.
 fn soonest_sender(graph: Graph, forest: Forest, shares: [Share], node: Int) -> Int {
+  proved require is_linked_to_parents(graph, forest) and shares.size == graph.node_count()
+  proved require graph.has_node(node) and forest.depth[node] > 0
+  proved require every share in shares { 0 <= share.load <= forest.order.size }
+  claim never panics
+  claim graph.has_node(result)
+
   soonest = graph.neighbors[node].min_by(sender => {
     is_child = forest.parent[sender] == node
     depth = forest.depth[sender]
@@ -58,4 +75,10 @@ fn soonest_sender(graph: Graph, forest: Forest, shares: [Share], node: Int) -> I
   })
 
   soonest else panic("a node that isn't a start has a parent")
+}
+
+pub spec fn is_linked_to_parents(graph: Graph, forest: Forest) -> Bool {
+  forest.depth.size == graph.neighbors.size and every node, links in forest.depth {
+    links <= 0 or graph.has_link(node, forest.parent[node])
+  }
 }
