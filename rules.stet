@@ -177,6 +177,22 @@ pub spec fn sends(calls: [Call], node: Int) -> Bool {
   any call in calls { call.from == node }
 }
 
+pub spec fn has_call(rounds: [List<Call>], from: Int, to: Int) -> Bool {
+  any calls in rounds {
+    any call in calls { call.from == from and call.to == to }
+  }
+}
+
+// After the first round, each sender was in a call in the round before. So its calls are in
+// consecutive rounds, beginning as soon as it has the item.
+pub spec fn keeps_calling(rounds: [List<Call>]) -> Bool {
+  every round in 1..rounds.size {
+    every call in rounds[round] {
+      is_called(rounds[round - 1], call.from) or sends(rounds[round - 1], call.from)
+    }
+  }
+}
+
 // Each result that's sent goes to a start, or to a node that will pass it on in a later round. A
 // node that has reported is in no later call, and a start never gives its results away.
 pub spec fn loses_no_result(starts: [Int], gather: [List<Call>]) -> Bool {

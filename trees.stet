@@ -25,6 +25,7 @@ pub fn serve_longest_first(forest: Forest, branches: Branches) -> List<List<Call
   claim terminates
   claim is_need_of_a_start(forest, branches, result.size)
   claim every calls in result { not calls.is_empty() }
+  claim calls_every_child(forest, result) and rules.keeps_calling(result)
   claim suits_its_graph(forest, branches, result)
 
   var round_count = 0
@@ -63,11 +64,26 @@ pub fn serve_longest_first(forest: Forest, branches: Branches) -> List<List<Call
   }
 
   proof no_round_is_empty(forest, branches, first_free_round, rounds)
+  proof leaves_no_gap(forest, branches, first_free_round, rounds)
   proof finished_schedule_suits(forest, branches, first_free_round, rounds)
   rounds
 }
 
-spec fn is_need_of_a_start(forest: Forest, branches: Branches, rounds: Int) -> Bool {
+// Whether the calls are just those from each node of the forest to its children.
+pub spec fn calls_every_child(forest: Forest, rounds: [List<Call>]) -> Bool {
+  (every calls in rounds {
+    every call in calls {
+      0 <= call.to < forest.depth.size
+        and forest.depth[call.to] > 0
+        and forest.parent[call.to] == call.from
+    }
+  })
+    and every node, links in forest.depth {
+      if links > 0 { rules.has_call(rounds, forest.parent[node], node) }
+    }
+}
+
+pub spec fn is_need_of_a_start(forest: Forest, branches: Branches, rounds: Int) -> Bool {
   rounds == 0 or any node in forest.order {
     forest.depth[node] == 0 and branches.need.get(node) == rounds
   }

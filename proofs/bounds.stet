@@ -389,6 +389,62 @@ pub proof fn no_schedule_beats_bottleneck(
   }
 }
 
+// A schedule that has each node of a forest hear from its parent takes as long as a start needs.
+pub proof fn no_schedule_beats_its_forest(
+  graph: Graph,
+  starts: [Int],
+  forest: Forest,
+  branches: Branches,
+  rival: [List<Call>],
+) {
+  require branches.knows_needs(forest), forest.depth.size == graph.neighbors.size
+  require rules.is_feasible(graph, starts, rival), rules.never_repeats(starts, rival)
+  require every node, links in forest.depth {
+    (links == 0) == starts.has(node)
+      and if links > 0 { rules.has_call(rival, forest.parent[node], node) }
+  }
+
+  claim every node in forest.order {
+    if forest.depth[node] == 0 { branches.need[node] <= rival.size }
+  }
+
+  spec timing = timing_of(graph, starts, rival)
+  spec all = forest.depth.map(_ => true)
+  timing_fits(graph, starts, rival)
+  prove every node, links in forest.depth {
+    if links > 0 {
+      timing.informs(node) and timing.informer[node] == forest.parent[node]
+    }
+  } by {
+    has_informer(graph, starts, rival, node)
+    has_one_caller(starts, rival, informer(starts, rival, node), forest.parent[node], node)
+  }
+
+  prove timing.follows(forest, all)
+  prove every node in forest.order {
+    if forest.depth[node] == 0 { branches.need[node] <= rival.size }
+  } by {
+    spec children = branches.longest_first[node]
+    serves_one_at_a_time(
+      graph,
+      starts,
+      forest,
+      branches,
+      all,
+      timing,
+      node,
+      children,
+      branches.need[node],
+    )
+  }
+}
+
+pub proof fn has_one_caller(starts: [Int], rounds: [List<Call>], a: Int, b: Int, node: Int) {
+  require rules.never_repeats(starts, rounds), rules.has_one_call_at_a_time(rounds)
+  require rules.has_call(rounds, a, node), rules.has_call(rounds, b, node)
+  claim a == b
+}
+
 // When all of a start's branches hang, the bottleneck at that start is all that it needs.
 pub proof fn is_exact_on_trees(forest: Forest, branches: Branches, hangs: [Bool], rounds: Int) {
   require branches.knows_needs(forest), hangs.size == forest.depth.size

@@ -163,6 +163,23 @@ proof fn no_round_is_empty(
   }
 }
 
+proof fn leaves_no_gap(forest: Forest, branches: Branches, arrival: [Int], rounds: [List<Call>]) {
+  require is_finished(forest, branches, arrival, rounds)
+  claim calls_every_child(forest, rounds) and rules.keeps_calling(rounds)
+
+  prove every round in 1..rounds.size {
+    every call in rounds[round] {
+      rules.is_called(rounds[round - 1], call.from) or rules.sends(rounds[round - 1], call.from)
+    }
+  } by {
+    spec turn = round - arrival[call.from]
+    if turn > 0 {
+      calls_in_turn(forest, branches, arrival, rounds, call.from)
+      prove rules.is_called(rounds[round - 1], branches.longest_first[call.from][turn - 1])
+    }
+  }
+}
+
 // The child that a node calls in a round.
 spec fn callee_of(branches: Branches, arrival: [Int], round: Int, node: Int) -> Int {
   children = branches.longest_first.get(node) else return -1
