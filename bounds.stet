@@ -53,7 +53,7 @@ pub fn by_bottleneck(forest: Forest, branches: Branches, hangs: [Bool]) -> Int {
 }
 
 // The most nodes that could have the item after that many rounds.
-spec fn doubled(forest: Forest, rounds: Int) -> Int {
+pub spec fn doubled(forest: Forest, rounds: Int) -> Int {
   claim result >= 0
 
   if rounds <= 0 {
@@ -83,7 +83,7 @@ pub spec fn is_bottleneck_bound(
   }
 }
 
-spec fn leaves_time_for(
+pub spec fn leaves_time_for(
   forest: Forest,
   branches: Branches,
   hangs: [Bool],

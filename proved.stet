@@ -1,4 +1,4 @@
-// What follows from the claims on `plan`. This file is only here for its proofs.
+// What follows from the claims on `plan` and `plan_for`. This file is only here for its proofs.
 
 part proofs/shapes
 
@@ -37,7 +37,7 @@ pub proof fn gathering_is_sound(
   rounds: [List<Call>],
   gather: [List<Call>],
 ) {
-  require rules.is_schedule(graph, starts, rounds), rules.never_repeats(starts, rounds)
+  require rules.is_feasible(graph, starts, rounds), rules.never_repeats(starts, rounds)
   require rules.is_reversal(rounds, gather)
   claim rules.follows_links(graph, gather) and rules.has_one_call_at_a_time(gather)
   claim rules.loses_no_result(starts, gather)

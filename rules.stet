@@ -207,3 +207,78 @@ pub spec fn loses_no_result(starts: [Int], gather: [List<Call>]) -> Bool {
     }
   }
 }
+
+// The rest is for chosen nodes.
+
+// Whether the rounds could be carried out, and would get the item to each wanted node that can be
+// reached. They may use any relays, and waste calls.
+pub spec fn serves(graph: Graph, starts: [Int], wanted: [Int], rounds: [List<Call>]) -> Bool {
+  is_feasible(graph, starts, rounds) and every node in wanted {
+    if is_reachable(graph, starts, node) { has_item(starts, rounds, rounds.size, node) }
+  }
+}
+
+pub spec fn keeps_off(barred: [Int], rounds: [List<Call>]) -> Bool {
+  every calls in rounds {
+    every call in calls { not barred.has(call.from) and not barred.has(call.to) }
+  }
+}
+
+// Whether each node that's called either wants the item or passes it on.
+pub spec fn wastes_no_copy(wanted: [Int], rounds: [List<Call>]) -> Bool {
+  every calls in rounds {
+    every call in calls {
+      wanted.has(call.to) or any others in rounds { sends(others, call.to) }
+    }
+  }
+}
+
+pub spec fn lists_the_relays(wanted: [Int], rounds: [List<Call>], relays: [Int]) -> Bool {
+  is_rising(relays) and every node: Int {
+    relays.has(node) == (not wanted.has(node) and any calls in rounds { is_called(calls, node) })
+  }
+}
+
+pub spec fn lists_the_unreached(
+  graph: Graph,
+  starts: [Int],
+  wanted: [Int],
+  unreached: [Int],
+) -> Bool {
+  is_rising(unreached) and every node: Int {
+    unreached.has(node) == (wanted.has(node) and not is_reachable(graph, starts, node))
+  }
+}
+
+pub spec fn is_rising(nodes: [Int]) -> Bool {
+  every i in 1..nodes.size { nodes[i - 1] < nodes[i] }
+}
+
+// Whether each wanted node that can be reached has a path of no more than that many links.
+pub spec fn allows_for_distance_to(
+  graph: Graph,
+  starts: [Int],
+  wanted: [Int],
+  rounds: Int,
+) -> Bool {
+  every node in wanted {
+    if is_reachable(graph, starts, node) {
+      any path: List<Int> {
+        is_path(graph, starts, path) and path[path.size - 1] == node and path.size - 1 <= rounds
+      }
+    }
+  }
+}
+
+// Whether the starts, doubled that many times, are as many as the nodes that must end up with it.
+pub spec fn allows_for_doubling_to(
+  graph: Graph,
+  starts: [Int],
+  wanted: [Int],
+  rounds: Int,
+) -> Bool {
+  nodes = range_list(0, graph.neighbors.size)
+  doubled(nodes.count(node => starts.has(node)), rounds) >= nodes.count(
+    node => starts.has(node) or (wanted.has(node) and is_reachable(graph, starts, node))
+  )
+}

@@ -1,5 +1,5 @@
-// Ranks the nodes for a matching that only has to serve the wanted ones, so that relays which stand
-// side by side are called early enough to share the work.
+// Steers the matching toward the wanted nodes, and has it call relays that stand side by side early
+// enough for them to share the work.
 //
 // The breadth-first forest can't show that. It gives all of a network's leaves to the first spine
 // that it finds, and the other spines then seem to have nothing beyond them.
@@ -7,6 +7,9 @@
 import ./branches { scattered }
 import ./forest { Forest }
 import ./graph { Graph }
+import ./matching
+import ./rules
+import ./schedule { Call }
 
 // The work that a node has been picked for.
 type Share {
@@ -20,10 +23,25 @@ type Share {
   outward_urgency: Int = 0,
 }
 
+// A schedule for everyone, in which the nodes that aren't needed only get the calls that are spare.
+pub fn share_the_work(
+  graph: Graph,
+  starts: [Int],
+  forest: Forest,
+  is_wanted: [Bool],
+) -> List<List<Call>> {
+  proved require forest.spans(graph, starts) and is_wanted.size == graph.node_count()
+  claim never panics
+  claim terminates
+  claim rules.is_schedule(graph, starts, result) and rules.never_repeats(starts, result)
+
+  matching.match_rounds(graph, starts, by_urgency(graph, forest, is_wanted))
+}
+
 // The reachable nodes, most urgent first. From the farthest inward, each node that's needed picks
 // the neighbor that could call it soonest, which is then needed too. The picks only set the order,
 // and the matching decides who really calls whom.
-pub fn by_urgency(graph: Graph, forest: Forest, is_wanted: [Bool]) -> List<Int> {
+fn by_urgency(graph: Graph, forest: Forest, is_wanted: [Bool]) -> List<Int> {
   proved require is_linked_to_parents(graph, forest) and is_wanted.size == graph.node_count()
   claim never panics
   claim is_permutation(result, forest.order)
@@ -77,7 +95,7 @@ fn soonest_sender(graph: Graph, forest: Forest, shares: [Share], node: Int) -> I
   soonest else panic("a node that isn't a start has a parent")
 }
 
-pub spec fn is_linked_to_parents(graph: Graph, forest: Forest) -> Bool {
+spec fn is_linked_to_parents(graph: Graph, forest: Forest) -> Bool {
   forest.depth.size == graph.neighbors.size and every node, links in forest.depth {
     links <= 0 or graph.has_link(node, forest.parent[node])
   }

@@ -2,12 +2,14 @@
 
 pub module
 
+part proofs/chosen
+
 import ./bounds
 import ./branches { Branches, favoring_fills_rounds, favors_by_urgency }
 import ./forest { Forest, reaches_the_reachable, reaches_the_served }
 import ./graph as graphs
 import ./matching
-import ./routes { Routes }
+import ./routes { Routes, serves_the_reachable }
 import ./rules
 import ./schedule
 import ./sharing
@@ -169,6 +171,67 @@ pub fn plan(graph: Graph, starts: [Int]) -> Plan fails NoSuchNode {
 // even if it's a start or is wanted. Any other node may serve as a relay.
 pub fn plan_for(graph: Graph, starts: [Int], wanted: [Int], barred: [Int] = []) -> ChosenPlan
     fails NoSuchNode {
+  // What's left of the graph and of the starts, as if the barred nodes weren't there.
+  spec rest = graph.without(barred)
+  spec senders = starts.filter(start => not barred.has(start))
+  spec given = starts + wanted + barred
+
+  claim never panics
+  claim terminates
+  claim succeeds == every node in given { graph.has_node(node) }
+  claim if fails NoSuchNode(refusal) {
+    given.has(refusal.node)
+      and not graph.has_node(refusal.node)
+      and refusal.node_count == graph.node_count()
+  }
+
+  claim if succeeds {
+    rules.serves(rest, senders, wanted, result.broadcast)
+      and rules.never_repeats(senders, result.broadcast)
+  }
+
+  // Nobody sees the item who mustn't, or is left with a copy that isn't wanted or listed.
+  claim if succeeds {
+    rules.follows_links(graph, result.broadcast)
+      and rules.keeps_off(barred, result.broadcast)
+      and rules.wastes_no_copy(wanted, result.broadcast)
+      and rules.lists_the_relays(wanted, result.broadcast, result.relays)
+  }
+
+  // Deleting the relays' copies never loses one that was there before.
+  claim if succeeds {
+    every relay in result.relays { not starts.has(relay) }
+  }
+
+  claim if succeeds {
+    rules.lists_the_unreached(rest, senders, wanted, result.unreached)
+  }
+
+  claim if succeeds {
+    rules.keeps_calling(result.broadcast)
+      and every calls in result.broadcast { not calls.is_empty() }
+  }
+
+  claim if succeeds { rules.is_reversal(result.broadcast, result.gather) }
+  claim if succeeds {
+    every rival: List<List<Call>> {
+      if rules.serves(rest, senders, wanted, rival) { rival.size >= result.lower_bound }
+    }
+  }
+
+  claim if succeeds {
+    result.lower_bound >= 0
+      and rules.allows_for_distance_to(rest, senders, wanted, result.lower_bound)
+      and rules.allows_for_doubling_to(rest, senders, wanted, result.lower_bound)
+  }
+
+  claim if succeeds and rules.is_tree(rest, senders) { result.broadcast.size == result.lower_bound }
+
+  // That call returns unless memory runs out.
+  claim if succeeds and plan(rest, senders) returns everyone {
+    result.broadcast.size <= everyone.broadcast.size
+  }
+
   // The lowest is named, so that the order of the wanted and the barred nodes can't matter.
   unknown = starts.first_where(node => not graph.has_node(node))
     else (wanted + barred).filter(node => not graph.has_node(node)).min()
@@ -182,14 +245,25 @@ pub fn plan_for(graph: Graph, starts: [Int], wanted: [Int], barred: [Int] = []) 
   // The shortest paths to the wanted nodes. On a tree, there are no others.
   forest = Forest.grow(open, sources)
   branches = Branches.measure(open, forest)
-  var best = Routes.along(open, sources, is_wanted, trees.serve_longest_first(forest, branches))
+  shortest = trees.serve_longest_first(forest, branches)
+  var best = Routes.along(open, sources, is_wanted, shortest)
 
   goal = forest.order.count(node => forest.is_start(node) or is_wanted[node])
   by_doubling = bounds.by_doubling(forest, goal)
-  lower_bound = max(by_doubling, bounds.by_bottleneck(best.forest, best.branches, branches.hangs))
+  by_bottleneck = bounds.by_bottleneck(best.forest, best.branches, branches.hangs)
+  lower_bound = max(by_doubling, by_bottleneck)
+
+  prove sources == senders and flags(wanted, is_wanted)
+  proof keeps_the_shortest_paths(open, sources, is_wanted, forest, shortest, best)
+  proof bound_is_of_use(
+    open, sources, wanted, is_wanted, forest, branches, best, by_doubling, lower_bound,
+  )
+  proof nothing_beats_the_bound(
+    open, sources, wanted, is_wanted, forest, branches, best, by_doubling, by_bottleneck,
+  )
 
   if best.rounds.size > lower_bound {
-    shared = matching.match_rounds(open, sources, sharing.by_urgency(open, forest, is_wanted))
+    shared = sharing.share_the_work(open, sources, forest, is_wanted)
     best = best.or_better(Routes.along(open, sources, is_wanted, shared))
   }
 
@@ -198,11 +272,19 @@ pub fn plan_for(graph: Graph, starts: [Int], wanted: [Int], barred: [Int] = []) 
     best = best.or_better(Routes.along(open, sources, is_wanted, plan(open, sources).broadcast))
   }
 
+  relays = best.relays(is_wanted)
+  unreached = forest.unreached().filter(node => is_wanted[node])
+  proof delivery_keeps_the_rules(open, sources, wanted, is_wanted, best, relays)
+  proof unreached_are_listed(open, sources, wanted, is_wanted, forest, forest.unreached())
+  prove rules.keeps_off(barred, best.rounds) and rules.follows_links(graph, best.rounds)
+  prove every relay in relays { not barred.has(relay) and not sources.has(relay) }
+  proof everyone_includes_the_wanted(open, sources, wanted)
+
   ChosenPlan {
     broadcast: best.rounds,
     gather: schedule.reversed(best.rounds),
     lower_bound,
-    relays: best.relays(is_wanted),
-    unreached: forest.unreached().filter(node => is_wanted[node]),
+    relays,
+    unreached,
   }
 }

@@ -508,6 +508,45 @@ pub proof fn covers_doubling(
   spec reachable = nodes.filter(node => rules.is_reachable(graph, starts, node))
   pigeonhole(reachable, node => node, forest.order)
 
+  starts_double(graph, starts, forest, enough, rounds)
+}
+
+pub proof fn covers_doubling_to(
+  graph: Graph,
+  starts: [Int],
+  wanted: [Int],
+  forest: Forest,
+  goal: Int,
+  enough: Int,
+  rounds: Int,
+) {
+  require forest.spans(graph, starts), 0 <= enough <= rounds, doubled(forest, enough) >= goal
+  require goal == forest.order.count(node => starts.has(node) or wanted.has(node))
+  claim rules.allows_for_doubling_to(graph, starts, wanted, rounds)
+
+  spec nodes = range_list(0, graph.neighbors.size)
+  prove every node in nodes {
+    rules.is_reachable(graph, starts, node) == forest.order.has(node)
+  } by {
+    reaches_the_reachable(graph, starts, forest, node)
+  }
+
+  spec needy = nodes.filter(
+    node => starts.has(node) or (wanted.has(node) and rules.is_reachable(graph, starts, node))
+  )
+  spec counted = forest.order.filter(node => starts.has(node) or wanted.has(node))
+  prove needy.all_distinct(node => node)
+  prove every node in needy { forest.order.has(node) and counted.has(node) }
+  pigeonhole(needy, node => node, counted)
+  starts_double(graph, starts, forest, enough, rounds)
+}
+
+proof fn starts_double(graph: Graph, starts: [Int], forest: Forest, enough: Int, rounds: Int) {
+  require forest.spans(graph, starts), 0 <= enough <= rounds
+
+  spec nodes = range_list(0, graph.neighbors.size)
+  claim doubled(forest, enough) <= rules.doubled(nodes.count(node => starts.has(node)), rounds)
+
   spec roots = forest.order.filter(node => forest.depth[node] == 0)
   spec given = nodes.filter(node => starts.has(node))
   prove roots.all_distinct(node => node)
