@@ -1,5 +1,5 @@
 # spread
-Schedules who passes an item to whom when each node can call only one neighbor in a round, as when a file is copied across a cluster. You give it a graph and the nodes that start with the item. It gives you the calls by round, a lower bound on the rounds, and the schedule in reverse for gathering results.
+Schedules who passes an item to whom when each node can call only one neighbor in a round, as when a file is copied across a cluster. You give it a graph and the nodes that start with the item. It gives you the calls by round, a lower bound on the rounds, and the schedule in reverse for gathering results. It can plan for everyone, or [for chosen nodes](#sending-to-chosen-nodes).
 
 Add it with `stet add DIR local/spread`, where DIR is this folder.
 
@@ -37,7 +37,46 @@ at least 3 rounds, 0 nodes out of reach
 
 Links work both ways. `Graph.new` and `plan` fail with `NoSuchNode` if you name a node that isn't in the graph.
 
-## How good the schedule is
+## Sending to chosen nodes
+`plan_for` takes the wanted nodes too, and any that are barred. A barred node is in no call, even if it's a starting node or is wanted. Any other node may serve as a relay, and only gets a copy if it passes it on.
+
+```stet
+import local/spread
+
+fn main() {
+  // A ring of six. Nodes 1 and 3 want the item, but 1 mustn't be called.
+  graph = spread.Graph.new(6, [(0, 1), (1, 2), (2, 3), (3, 4), (4, 5), (5, 0)])
+  plan = spread.plan_for(graph, [0], wanted: [1, 3], barred: [1])
+
+  for round, calls in plan.broadcast {
+    for call in calls { Console.print("round {round + 1}: {call.from} calls {call.to}") }
+  }
+
+  Console.print("delete the copies on {plan.relays}, and {plan.unreached} didn't get one")
+}
+```
+```text
+round 1: 0 calls 5
+round 2: 5 calls 4
+round 3: 4 calls 3
+delete the copies on [4, 5], and [1] didn't get one
+```
+
+It returns a `ChosenPlan`, which has `broadcast` and `gather` as above, relays included, and:
+
+| Field | What it holds |
+|-|-|
+| `lower_bound` | No schedule serves the wanted nodes in fewer rounds, by any relays that aren't barred. |
+| `relays` | The nodes that are only sent the item to pass it on, by rising number. A starting node is never one. |
+| `unreached` | The wanted nodes that are barred, or that no starting node can reach, by rising number. |
+
+Either list may be empty, and `barred` may be left out. Their order and any repeats change nothing. A node that isn't in the graph is refused with `NoSuchNode`.
+
+On a tree with one starting node, the plan has the fewest rounds. Elsewhere it's the best of three: along shortest paths, with relays that stand side by side sharing the work, and the plan for everyone with its needless calls left out. So it may not be the best possible, but never has more rounds than `plan` would without the barred nodes. It doesn't seek the fewest relays, and on a large grid it can use hundreds for each wanted node.
+
+A million nodes take under a second on a tree, about 2 seconds on a leaf-and-spine network, and 7 to 10 on a random graph with three million links, whether few or most are wanted.
+
+## How good the schedule for everyone is
 On a tree with one starting node it's the best possible: each node serves the branch that needs longest first. With cycles or several starting nodes it may not be the best, which in general is NP-hard to find. Each round then has as many calls as it can, and favors the receivers that have most beyond them. Where many receivers tie, as on the rim of a wheel, the node numbers decide, and an unlucky numbering can take many times as many rounds.
 
 The lower bound allows for doubling, for distance, and for trees that only one node can serve. It can be far below the best schedule, as when two hubs share all their neighbors.
@@ -55,9 +94,20 @@ For every graph and every list of starting nodes:
 - Nor could it bring the item to more of the most urgent nodes, wherever you draw that line. Urgency is measured on a breadth-first forest from the starting nodes, by the rounds that a node's branch needs and then by its size. Where no node has a choice of whom to hear from, as on a tree with one starting node, size doesn't count.
 - `gather` is `broadcast` in reverse. Each node that was sent the item reports once, after all those that report to it, to a starting node or to one that reports later.
 
-The claims are on `plan` and `Graph.new`, and in proved.stet. The words that they use are defined in rules.stet, and urgency in forest.stet and branches.stet.
+For chosen nodes, with any lists of wanted and barred nodes, and as if the barred nodes and their links weren't there:
+- `plan_for` finishes, and never panics. It refuses input just when it names a node that isn't there, and the `NoSuchNode` holds such a node.
+- No node sends before it has received, calls a node that isn't its neighbor, or takes part in two calls in a round. No barred node is in a call.
+- Every wanted node that can be reached, and lacks the item, receives it exactly once. Any other node receives at most once, and only if it passes the item on.
+- `relays` lists just those other nodes, in order, and none is a starting node. `unreached` lists, in order, just the wanted nodes that are barred or have no path from a starting node.
+- No round is empty, and a sender makes its calls in consecutive rounds, beginning as soon as it has the item.
+- No schedule serves the wanted nodes in fewer rounds than `lower_bound`. It's at least the distance to the farthest wanted node that can be reached, and at least the rounds that doubling would take.
+- With one starting node that can reach no cycle, `broadcast` has exactly that many rounds.
+- `broadcast` has no more rounds than `plan` gives on the graph that's left. That graph has just the links between nodes that aren't barred. That they keep their order, which can break ties in `plan`, is only tested.
+- `gather` is `broadcast` in reverse, and loses no result, just as above.
 
-**Where the proofs stop.** They suppose that memory doesn't run out, and say nothing of how long planning takes. They rely on the standard library's claims, including one that it only assumes: that a sort asks for the keys of its own items alone. With cycles or several starting nodes they compare one round at a time, so the whole schedule may still be longer than the best.
+The claims are on `plan`, `plan_for` and `Graph.new`, and in proved.stet. The words that they use are defined in rules.stet, and urgency in forest.stet and branches.stet.
+
+**Where the proofs stop.** They suppose that memory doesn't run out, and say nothing of how long planning takes. They rely on the standard library's claims, including one that it only assumes: that a sort asks for the keys of its own items alone. With cycles or several starting nodes, those for everyone compare one round at a time, so the whole schedule may still be longer than the best.
 
 **Also checked on every call.** `plan` checks the rules on sending and receiving before it returns, and would panic if one were broken. It's proved that the check accepts just the schedules that keep them, and that it always passes.
 
@@ -66,4 +116,6 @@ The claims are on `plan` and `Graph.new`, and in proved.stet. The words that the
 - That the lower bound allows for a hub on a graph that isn't a tree, on one example.
 - That complete graphs, rings, grids and hypercubes get the fewest rounds, and that scattering the ties keeps a wheel's schedule short, on a few examples.
 - That planning is quick enough for a million nodes, on several shapes, and that its time doesn't grow with the square of the size on drawn networks of racks that share hubs. No limit on time is proved, so some other shape may be slower. The times above were measured by hand.
+- That spines and hubs share the work for chosen nodes, on a few networks, some also renumbered at random. That wanted nodes which are all linked use no relay, and that the bound for chosen nodes allows for a hub, on one example each.
+- That the order of the wanted and barred nodes, and repeats, change nothing, on drawn graphs of up to 300 nodes. Those plans are also played out against the rules, and the bounds of smaller ones are compared with a search of every schedule.
 - The wording of a `NoSuchNode`'s message.
