@@ -37,7 +37,6 @@ pub fn Routes.along(
   claim result.is_taken_from(rounds, is_wanted)
   claim result.rounds.size <= rounds.size
 
-  proof callers_heard_sooner(graph, starts, rounds)
   links = needed_links(is_wanted, rounds)
   kept = Graph.new(graph.node_count(), links) catch _ {
     panic("a call names a node that isn't in the graph")
@@ -45,14 +44,10 @@ pub fn Routes.along(
 
   forest = Forest.grow(kept, starts)
   branches = Branches.measure(kept, forest)
-  prove is_cut(graph, starts, is_wanted, rounds, links, kept, forest)
   proof forest_has_the_links(graph, starts, is_wanted, rounds, links, kept, forest)
   proof bounds.no_schedule_beats_its_forest(graph, starts, forest, branches, rounds)
 
   routes = Routes { forest, branches, rounds: trees.serve_longest_first(forest, branches) }
-  prove routes.is_taken_from(rounds, is_wanted)
-  prove rules.is_schedule(kept, starts, routes.rounds)
-    and rules.never_repeats(starts, routes.rounds)
   proof routes_deliver(graph, starts, is_wanted, rounds, kept, routes)
   routes
 }
@@ -69,8 +64,6 @@ fn needed_links(is_wanted: [Bool], rounds: [List<Call>]) -> List<(Int, Int)> {
     invariant has_the_needed(is_wanted, rounds, round, links)
 
     for at, call in calls {
-      invariant marks_the_needed(is_wanted, links, is_needed)
-        and are_needed(is_wanted, rounds, links)
       invariant has_the_needed(is_wanted, rounds, round + 1, links)
       invariant every i in 0..at { is_kept_if_needed(is_wanted, links, calls[i]) }
 

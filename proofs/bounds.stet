@@ -94,9 +94,6 @@ spec fn timing_of(graph: Graph, starts: [Int], rival: [List<Call>]) -> Timing {
 proof fn has_informer(graph: Graph, starts: [Int], rival: [List<Call>], node: Int) {
   require rules.is_feasible(graph, starts, rival), has_item(starts, rival, rival.size, node)
   claim first_hears(graph, starts, rival, node)
-
-  spec round = arrival(starts, rival, node)
-  if round > 0 { prove not has_item(starts, rival, round - 1, node) }
 }
 
 proof fn timing_fits(graph: Graph, starts: [Int], rival: [List<Call>]) {
@@ -128,7 +125,6 @@ proof fn takes_a_round_per_link(
 
   if timing.arrival[node] > 0 {
     takes_a_round_per_link(graph, starts, forest, timing, timing.informer[node])
-    prove graph.has_link(timing.informer[node], node)
   }
 }
 
@@ -194,7 +190,6 @@ pub proof fn no_schedule_beats_doubling(
   timing_fits(graph, starts, rival)
   if rounds > rival.size {
     doubling_limits(graph, starts, forest, timing, rival.size, rounds - 1)
-    prove goal <= informed_after(forest, timing, rival.size).size
   }
 }
 
@@ -256,7 +251,6 @@ proof fn leads_to_a_leaf(
   }
 
   if kept.children[node].first() is some(child) {
-    prove kept.order.has(child)
     leads_to_a_leaf(graph, starts, forest, branches, kept, timing, child)
     if branches.hangs[node] {
       hears_from_parent(graph, starts, forest, branches, timing, child)
@@ -416,11 +410,9 @@ pub proof fn no_schedule_beats_its_forest(
       timing.informs(node) and timing.informer[node] == forest.parent[node]
     }
   } by {
-    has_informer(graph, starts, rival, node)
     has_one_caller(starts, rival, informer(starts, rival, node), forest.parent[node], node)
   }
 
-  prove timing.follows(forest, all)
   prove every node in forest.order {
     if forest.depth[node] == 0 { branches.need[node] <= rival.size }
   } by {
@@ -476,16 +468,6 @@ pub proof fn covers_distance(graph: Graph, starts: [Int], forest: Forest, rounds
   }
 }
 
-proof fn doubles_at_least(forest: Forest, count: Int, enough: Int, rounds: Int) {
-  require doubled(forest, 0) <= count, 0 <= enough <= rounds
-  decreases rounds
-  claim doubled(forest, enough) <= rules.doubled(count, rounds)
-
-  if rounds > 0 {
-    doubles_at_least(forest, count, min(enough, rounds - 1), rounds - 1)
-  }
-}
-
 pub proof fn covers_doubling(
   graph: Graph,
   starts: [Int],
@@ -536,7 +518,6 @@ pub proof fn covers_doubling_to(
   )
   spec counted = forest.order.filter(node => starts.has(node) or wanted.has(node))
   prove needy.all_distinct(node => node)
-  prove every node in needy { forest.order.has(node) and counted.has(node) }
   pigeonhole(needy, node => node, counted)
   starts_double(graph, starts, forest, enough, rounds)
 }
@@ -552,5 +533,4 @@ proof fn starts_double(graph: Graph, starts: [Int], forest: Forest, enough: Int,
   prove roots.all_distinct(node => node)
   prove every node in roots { nodes[node] == node and starts.has(node) and given.has(node) }
   pigeonhole(roots, node => node, given)
-  doubles_at_least(forest, nodes.count(node => starts.has(node)), enough, rounds)
 }

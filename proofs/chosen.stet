@@ -21,14 +21,6 @@ proof fn keeps_the_shortest_paths(
   claim kept.forest.is_cut_from(forest)
 
   prove every node, links in kept.forest.depth {
-    if links >= 0 {
-      kept.forest.parent[node] == forest.parent[node]
-        and (links == 0) == (forest.depth[node] == 0)
-        and forest.depth[node] >= 0
-    }
-  }
-
-  prove every node, links in kept.forest.depth {
     if links >= 0 { links == forest.depth[node] }
   } by {
     is_as_deep(forest, kept.forest, node)
@@ -100,9 +92,6 @@ proof fn nothing_beats_the_bound(
     if rules.serves(graph, starts, wanted, rival) { rival.size >= max(by_doubling, by_bottleneck) }
   } by {
     informs_the_goal(graph, starts, wanted, is_wanted, forest, rival)
-    prove every node, links in kept.forest.depth {
-      if links > 0 { forest.order.has(node) }
-    }
 
     bounds.no_schedule_beats_doubling(graph, starts, forest, goal, by_doubling, rival)
     bounds.no_schedule_beats_bottleneck(

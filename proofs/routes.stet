@@ -13,11 +13,6 @@ spec fn are_in_causal_order(node_count: Int, rounds: [List<Call>]) -> Bool {
   }
 }
 
-proof fn callers_heard_sooner(graph: Graph, starts: [Int], rounds: [List<Call>]) {
-  require rules.is_feasible(graph, starts, rounds), rules.never_repeats(starts, rounds)
-  claim are_in_causal_order(graph.neighbors.size, rounds)
-}
-
 spec fn needs_it(is_wanted: [Bool], links: [(Int, Int)], node: Int) -> Bool {
   0 <= node < is_wanted.size and (is_wanted[node] or any link in links { link.0 == node })
 }
@@ -91,10 +86,7 @@ proof fn parent_was_the_caller(
   claim links.has((forest.parent[node], node))
 
   spec parent = forest.parent[node]
-  prove kept.has_link(parent, node)
   if links.has((node, parent)) {
-    prove has_call(rounds, node, parent)
-    prove not starts.has(parent)
     parent_was_the_caller(graph, starts, is_wanted, rounds, links, kept, forest, parent)
     bounds.has_one_caller(starts, rounds, node, forest.parent[parent], parent)
   }
@@ -123,7 +115,6 @@ proof fn reaches_the_needed(
     } by {
       prove links.has((call.from, call.to)) and graph.has_link(call.to, call.from)
       prove kept.has_link(call.from, call.to)
-      prove needs_it(is_wanted, links, call.from) and forest.depth[call.from] >= 0
     }
   }
 }
@@ -155,16 +146,12 @@ proof fn forest_has_the_links(
       and 0 <= link.0 < forest.depth.size
       and forest.children[link.0].has(link.1)
   } by {
-    prove has_call(rounds, link.0, link.1) and needs_it(is_wanted, links, link.1)
-    prove has_item(starts, rounds, rounds.size, link.1) and not starts.has(link.1)
     parent_was_the_caller(graph, starts, is_wanted, rounds, links, kept, forest, link.1)
     bounds.has_one_caller(starts, rounds, link.0, forest.parent[link.1], link.1)
   }
 
   prove every node, depth in forest.depth {
     if depth > 0 { links.has((forest.parent[node], node)) }
-  } by {
-    parent_was_the_caller(graph, starts, is_wanted, rounds, links, kept, forest, node)
   }
 }
 
@@ -188,7 +175,6 @@ proof fn routes_deliver(
   claim routes.delivers(graph, starts, is_wanted)
 
   spec forest = routes.forest
-  reaches_the_served(kept, starts, forest, routes.rounds)
   prove every calls in routes.rounds {
     every call in calls { graph.has_link(call.to, call.from) }
   } by {
@@ -218,12 +204,5 @@ pub proof fn serves_the_reachable(graph: Graph, starts: [Int], rounds: [List<Cal
     if rules.is_path(graph, starts, path) {
       has_item(starts, rounds, rounds.size, path[path.size - 1])
     }
-  } by {
-    serves_the_path(graph, starts, rounds, path)
   }
-}
-
-proof fn serves_the_path(graph: Graph, starts: [Int], rounds: [List<Call>], path: [Int]) {
-  require rules.leaves_nobody_out(graph, starts, rounds), rules.is_path(graph, starts, path)
-  claim every node in path { has_item(starts, rounds, rounds.size, node) }
 }

@@ -175,6 +175,8 @@ proof fn leaves_no_gap(forest: Forest, branches: Branches, arrival: [Int], round
     spec turn = round - arrival[call.from]
     if turn > 0 {
       calls_in_turn(forest, branches, arrival, rounds, call.from)
+
+      // On its first turn it has just heard, and on any other it has just called another child.
       prove rules.is_called(rounds[round - 1], branches.longest_first[call.from][turn - 1])
     }
   }
