@@ -1,7 +1,7 @@
 # Notes
 
 ## Open questions
-- What is "the same graph without the barred nodes", which a plan for chosen nodes is compared with? Here the barred nodes lose their links and aren't starting nodes, while every node keeps its number and the other links keep their order. Numbering the rest afresh would break ties another way, so a plan for everyone on that graph could be shorter or longer.
+- May a canary cost a round where rule 8 or 9 forbids it? "Serve a canary early" moves the canary's calls to the front, and names neither rule, so both are kept, and where they'd break, the calls move only as far as they allow. With the links 0-1, 1-2 and 0-3, the start 0, all wanted and the canary 3, the ticket's order is 0>3, 0>1, 1>2. That's three rounds on a tree that needs two, so the plan stays 0>1, then 0>3 and 1>2. Waiving the two rules would put every canary first, and never cost more than one round.
 
 ## Rules that must always hold
 Of every plan:
@@ -15,11 +15,13 @@ Of a plan for everyone:
 5. On a tree with one starting node, no schedule uses fewer rounds.
 6. No schedule, however clever, finishes in fewer rounds than the lower bound.
 
-Of a plan for chosen nodes, where the barred nodes and their links count as not being there:
+Of a plan for chosen nodes, with or without a canary, where the barred nodes and their links count as not being there:
 
 7. Every wanted node that can be reached, and lacks the item, receives it exactly once. No barred node is in a call. Any other node receives at most once, and only if it passes the item on.
 8. No schedule serves the wanted nodes in fewer rounds than the lower bound, and on a tree with one starting node the plan has just that many.
-9. It never has more rounds than the plan for everyone who isn't barred.
+9. It never has more rounds than the plan for everyone who isn't barred. In that graph every node keeps its number, and the other links keep their order.
+10. A canary never receives later than it would as an ordinary wanted node.
+11. Making a wanted node the canary changes only when calls are made, and never who calls whom.
 
 ## Other rules
 - A link or a starting node that's given twice counts once, and a link from a node to itself is ignored. None of these stops a graph from being a tree, and nor does a cycle that can't be reached. A graph's `neighbors` field does list a link as often as it was given.
@@ -30,5 +32,8 @@ Of a plan for chosen nodes, where the barred nodes and their links count as not 
 - A node that has several nearest neighbors joins the branch of the one that's found first, in the order that the starting nodes and the links were given.
 - In a plan for chosen nodes, a sender makes its calls in consecutive rounds, beginning as soon as it has the item. Relays that stand side by side share the work. The plan needn't have the fewest relays.
 - A plan for chosen nodes lists its relays, and the wanted nodes that are barred or out of reach, once each and by rising number. A starting node is never a relay.
-- The order of the wanted and the barred nodes, and any repeats, change nothing. So if several of them aren't in the graph, the refusal names the lowest. An unknown starting node is named before any of them.
+- The order of the wanted and the barred nodes, and any repeats, change nothing. So if several of them aren't in the graph, the refusal names the lowest, counting the canary among them. An unknown starting node is named before any of them.
 - With no wanted node to serve there are no rounds, and the lower bound is 0.
+- A canary counts as wanted, listed or not, and the relays, the unreached list and the lower bound are those of the plan in which it's an ordinary wanted node. The plan for everyone takes no canary.
+- On the way from a starting node to the canary, each sender moves the call that leads to it ahead of its other calls. All other calls keep their order. A canary that's barred, out of reach or a starting node moves no call.
+- Where that would break rule 8 or 9, each of those senders in turn, from the starting node on, moves the call as far ahead as the rules allow. Rule 8 doesn't hold a canary back when there are several starting nodes, even if each has a tree of its own.
