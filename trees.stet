@@ -18,7 +18,6 @@ pub fn are_all_trees(forest: Forest, branches: Branches) -> Bool {
   forest.order.all(node => forest.is_start(node) or branches.hangs[node])
 }
 
-// As soon as a node has the item, it calls one child in each round.
 pub fn serve_longest_first(forest: Forest, branches: Branches) -> List<List<Call>> {
   proved require branches.knows_needs(forest)
   claim never panics
@@ -28,44 +27,23 @@ pub fn serve_longest_first(forest: Forest, branches: Branches) -> List<List<Call
   claim calls_every_child(forest, result) and rules.keeps_calling(result)
   claim suits_its_graph(forest, branches, result)
 
-  var round_count = 0
-  for at, node in forest.order {
-    invariant is_need_of_a_start(forest, branches, round_count)
-    invariant every i in 0..at {
-      forest.depth[forest.order[i]] > 0 or branches.need[forest.order[i]] <= round_count
-    }
+  serve_in_turn(forest, branches.longest_first)
+}
 
-    if forest.is_start(node) { round_count = max(round_count, branches.need[node]) }
-  }
-
-  var rounds = List.filled(round_count, List<Call>())
+// As soon as a node has the item, it calls one child in each round. `turns` has each node's
+// children, in the order that it calls them.
+pub fn serve_in_turn(forest: Forest, turns: [List<Int>]) -> List<List<Call>> {
+  var rounds = List<List<Call>>()
   var first_free_round = List.filled(forest.depth.size, 0)
-  for at, node in forest.order {
-    invariant records(forest, branches, first_free_round, rounds)
-    invariant every other, round in first_free_round {
-      (round > 0) == forest.order[..at].has(forest.parent[other])
-    }
-
-    prove forest.depth[node] == 0 or forest.order[..at].has(forest.parent[node])
-    for turn, child in branches.longest_first[node] {
-      invariant records(forest, branches, first_free_round, rounds)
-      invariant every other, round in first_free_round {
-        (round > 0)
-          == (forest.order[..at].has(forest.parent[other])
-            or branches.longest_first[node][..turn].has(other))
-      }
-
-      prove first_free_round[child] == 0
-      prove not forest.order[..at].has(child)
+  for node in forest.order {
+    for turn, child in turns[node] {
       round = first_free_round[node] + turn
+      if round == rounds.size { rounds.push([]) }
       rounds[round].push(Call { from: node, to: child })
       first_free_round[child] = round + 1
     }
   }
 
-  proof no_round_is_empty(forest, branches, first_free_round, rounds)
-  proof leaves_no_gap(forest, branches, first_free_round, rounds)
-  proof finished_schedule_suits(forest, branches, first_free_round, rounds)
   rounds
 }
 

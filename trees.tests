@@ -23,6 +23,12 @@ test "a larger tree gets the fewest rounds from any start" (picks: [u8; 10], sta
   expect_fewest_rounds(links, Int(start) % (picks.size + 1))
 }
 
+test "children are called in the turns that are given, even if that takes longer" {
+  forest = Forest.grow(Graph.new(4, [(0, 1), (1, 2), (0, 3)]), [0])
+  expect serve_in_turn(forest, [[3, 1], [2], [], []])
+    == [[Call { from: 0, to: 3 }], [Call { from: 0, to: 1 }], [Call { from: 1, to: 2 }]]
+}
+
 fn counts_as_trees(links: [(Int, Int)], starts: [Int]) -> Bool {
   graph = Graph.new(5, links)
   forest = Forest.grow(graph, starts)
