@@ -237,10 +237,31 @@ pub fn plan_for(graph: Graph, starts: [Int], wanted: [Int], barred: [Int] = []) 
     else (wanted + barred).filter(node => not graph.has_node(node)).min()
   if unknown is some(node) { fail NoSuchNode { node, node_count: graph.node_count() } }
 
-  is_wanted = graph.flags_for(wanted)
   is_barred = graph.flags_for(barred)
   open = graph.without(barred)
   sources = starts.filter(start => not is_barred[start])
+  Draft { routes, lower_bound, relays, unreached } = draft_for(open, sources, wanted)
+
+  prove sources == senders
+  prove rules.keeps_off(barred, routes.rounds) and rules.follows_links(graph, routes.rounds)
+  prove every relay in relays { not barred.has(relay) and not sources.has(relay) }
+  proof everyone_includes_the_wanted(open, sources, wanted)
+
+  ChosenPlan {
+    broadcast: routes.rounds,
+    gather: schedule.reversed(routes.rounds),
+    lower_bound,
+    relays,
+    unreached,
+  }
+}
+
+// Who calls whom in a plan for chosen nodes, and all that follows from that.
+data Draft { routes: Routes, lower_bound: Int, relays: List<Int>, unreached: List<Int> }
+
+// `open` and `sources` are what's left of the graph and the starts without the barred nodes.
+fn draft_for(open: Graph, sources: [Int], wanted: [Int]) -> Draft {
+  is_wanted = open.flags_for(wanted)
 
   // The shortest paths to the wanted nodes. On a tree, there are no others.
   forest = Forest.grow(open, sources)
@@ -253,7 +274,7 @@ pub fn plan_for(graph: Graph, starts: [Int], wanted: [Int], barred: [Int] = []) 
   by_bottleneck = bounds.by_bottleneck(best.forest, best.branches, branches.hangs)
   lower_bound = max(by_doubling, by_bottleneck)
 
-  prove sources == senders and flags(wanted, is_wanted)
+  prove flags(wanted, is_wanted)
   proof keeps_the_shortest_paths(open, sources, is_wanted, forest, shortest, best)
   proof bound_is_of_use(
     open, sources, wanted, is_wanted, forest, branches, best, by_doubling, lower_bound,
@@ -276,15 +297,6 @@ pub fn plan_for(graph: Graph, starts: [Int], wanted: [Int], barred: [Int] = []) 
   unreached = forest.unreached().filter(node => is_wanted[node])
   proof delivery_keeps_the_rules(open, sources, wanted, is_wanted, best, relays)
   proof unreached_are_listed(open, sources, wanted, is_wanted, forest, forest.unreached())
-  prove rules.keeps_off(barred, best.rounds) and rules.follows_links(graph, best.rounds)
-  prove every relay in relays { not barred.has(relay) and not sources.has(relay) }
-  proof everyone_includes_the_wanted(open, sources, wanted)
 
-  ChosenPlan {
-    broadcast: best.rounds,
-    gather: schedule.reversed(best.rounds),
-    lower_bound,
-    relays,
-    unreached,
-  }
+  Draft { routes: best, lower_bound, relays, unreached }
 }
