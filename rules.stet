@@ -208,7 +208,7 @@ pub spec fn loses_no_result(starts: [Int], gather: [List<Call>]) -> Bool {
   }
 }
 
-// The rest is for chosen nodes.
+// Chosen nodes
 
 // Whether the rounds could be carried out, and would get the item to each wanted node that can be
 // reached. They may use any relays, and waste calls.
@@ -281,4 +281,15 @@ pub spec fn allows_for_doubling_to(
   doubled(nodes.count(node => starts.has(node)), rounds) >= nodes.count(
     node => starts.has(node) or (wanted.has(node) and is_reachable(graph, starts, node))
   )
+}
+
+// A canary
+
+pub spec fn with_canary(wanted: [Int], canary: Int?) -> [Int] {
+  if canary is some(node) and not wanted.has(node) { wanted + [node] } else { wanted }
+}
+
+// Whether there's at most one start, however often it's given.
+pub spec fn is_one(starts: [Int]) -> Bool {
+  every start in starts { start == starts[0] }
 }

@@ -6,6 +6,7 @@ part proofs/chosen
 
 import ./bounds
 import ./branches { Branches, favoring_fills_rounds, favors_by_urgency }
+import ./canaries
 import ./forest { Forest, reaches_the_reachable, reaches_the_served }
 import ./graph as graphs
 import ./matching
@@ -169,12 +170,22 @@ pub fn plan(graph: Graph, starts: [Int]) -> Plan fails NoSuchNode {
 
 // Plans how to bring an item from `starts` to the `wanted` nodes. A `barred` node is in no call,
 // even if it's a start or is wanted. Any other node may serve as a relay.
-pub fn plan_for(graph: Graph, starts: [Int], wanted: [Int], barred: [Int] = []) -> ChosenPlan
-    fails NoSuchNode {
+//
+// A `canary` is wanted too, and the calls that lead to it are made ahead of their senders' others.
+// That can cost one round. They're moved less far if the plan would otherwise be longer than the
+// one for everyone who isn't barred, or than the best possible on a tree with one start.
+pub fn plan_for(
+  graph: Graph,
+  starts: [Int],
+  wanted: [Int],
+  barred: [Int] = [],
+  canary: Int? = none,
+) -> ChosenPlan fails NoSuchNode {
   // What's left of the graph and of the starts, as if the barred nodes weren't there.
   spec rest = graph.without(barred)
   spec senders = starts.filter(start => not barred.has(start))
-  spec given = starts + wanted + barred
+  spec all_wanted = rules.with_canary(wanted, canary)
+  spec given = starts + all_wanted + barred
 
   claim never panics
   claim terminates
@@ -186,7 +197,7 @@ pub fn plan_for(graph: Graph, starts: [Int], wanted: [Int], barred: [Int] = []) 
   }
 
   claim if succeeds {
-    rules.serves(rest, senders, wanted, result.broadcast)
+    rules.serves(rest, senders, all_wanted, result.broadcast)
       and rules.never_repeats(senders, result.broadcast)
   }
 
@@ -194,8 +205,8 @@ pub fn plan_for(graph: Graph, starts: [Int], wanted: [Int], barred: [Int] = []) 
   claim if succeeds {
     rules.follows_links(graph, result.broadcast)
       and rules.keeps_off(barred, result.broadcast)
-      and rules.wastes_no_copy(wanted, result.broadcast)
-      and rules.lists_the_relays(wanted, result.broadcast, result.relays)
+      and rules.wastes_no_copy(all_wanted, result.broadcast)
+      and rules.lists_the_relays(all_wanted, result.broadcast, result.relays)
   }
 
   // Deleting the relays' copies never loses one that was there before.
@@ -204,7 +215,7 @@ pub fn plan_for(graph: Graph, starts: [Int], wanted: [Int], barred: [Int] = []) 
   }
 
   claim if succeeds {
-    rules.lists_the_unreached(rest, senders, wanted, result.unreached)
+    rules.lists_the_unreached(rest, senders, all_wanted, result.unreached)
   }
 
   claim if succeeds {
@@ -215,49 +226,63 @@ pub fn plan_for(graph: Graph, starts: [Int], wanted: [Int], barred: [Int] = []) 
   claim if succeeds { rules.is_reversal(result.broadcast, result.gather) }
   claim if succeeds {
     every rival: List<List<Call>> {
-      if rules.serves(rest, senders, wanted, rival) { rival.size >= result.lower_bound }
+      if rules.serves(rest, senders, all_wanted, rival) { rival.size >= result.lower_bound }
     }
   }
 
   claim if succeeds {
     result.lower_bound >= 0
-      and rules.allows_for_distance_to(rest, senders, wanted, result.lower_bound)
-      and rules.allows_for_doubling_to(rest, senders, wanted, result.lower_bound)
+      and rules.allows_for_distance_to(rest, senders, all_wanted, result.lower_bound)
+      and rules.allows_for_doubling_to(rest, senders, all_wanted, result.lower_bound)
   }
 
-  claim if succeeds and rules.is_tree(rest, senders) { result.broadcast.size == result.lower_bound }
+  // With several starts, a canary may cost a round even if each has a tree of its own.
+  claim if succeeds and rules.is_tree(rest, senders) and (canary is none or rules.is_one(senders)) {
+    result.broadcast.size == result.lower_bound
+  }
 
   // That call returns unless memory runs out.
   claim if succeeds and plan(rest, senders) returns everyone {
     result.broadcast.size <= everyone.broadcast.size
   }
 
+  var targets = copy wanted
+  if canary is some(node) { targets.push_unique(node) }
+
   // The lowest is named, so that the order of the wanted and the barred nodes can't matter.
   unknown = starts.first_where(node => not graph.has_node(node))
-    else (wanted + barred).filter(node => not graph.has_node(node)).min()
+    else (targets + barred).filter(node => not graph.has_node(node)).min()
   if unknown is some(node) { fail NoSuchNode { node, node_count: graph.node_count() } }
 
   is_barred = graph.flags_for(barred)
   open = graph.without(barred)
   sources = starts.filter(start => not is_barred[start])
-  Draft { routes, lower_bound, relays, unreached } = draft_for(open, sources, wanted)
+  Draft { routes, lower_bound, relays, unreached, most_rounds } = draft_for(open, sources, targets)
+  broadcast = if canary is some(node) {
+    limit = most_rounds else plan(open, sources).broadcast.size
+    canaries.serve_early(routes.forest, routes.branches, node, limit)
+  } else {
+    routes.rounds
+  }
 
   prove sources == senders
-  prove rules.keeps_off(barred, routes.rounds) and rules.follows_links(graph, routes.rounds)
+  prove rules.keeps_off(barred, broadcast) and rules.follows_links(graph, broadcast)
   prove every relay in relays { not barred.has(relay) and not sources.has(relay) }
-  proof everyone_includes_the_wanted(open, sources, wanted)
+  proof everyone_includes_the_wanted(open, sources, targets)
 
-  ChosenPlan {
-    broadcast: routes.rounds,
-    gather: schedule.reversed(routes.rounds),
-    lower_bound,
-    relays,
-    unreached,
-  }
+  ChosenPlan { broadcast, gather: schedule.reversed(broadcast), lower_bound, relays, unreached }
 }
 
 // Who calls whom in a plan for chosen nodes, and all that follows from that.
-data Draft { routes: Routes, lower_bound: Int, relays: List<Int>, unreached: List<Int> }
+data Draft {
+  routes: Routes,
+  lower_bound: Int,
+  relays: List<Int>,
+  unreached: List<Int>,
+  // The most rounds that the plan may have. On a tree with one start that's the lower bound.
+  // Elsewhere it's those of the plan for everyone, or none if that hasn't been worked out.
+  most_rounds: Int?,
+}
 
 // `open` and `sources` are what's left of the graph and the starts without the barred nodes.
 fn draft_for(open: Graph, sources: [Int], wanted: [Int]) -> Draft {
@@ -283,6 +308,9 @@ fn draft_for(open: Graph, sources: [Int], wanted: [Int]) -> Draft {
     open, sources, wanted, is_wanted, forest, branches, best, by_doubling, by_bottleneck,
   )
 
+  is_one_tree = sources.all(start => start == sources[0]) and trees.are_all_trees(forest, branches)
+  var most_rounds: Int? = if is_one_tree { lower_bound } else { none }
+
   if best.rounds.size > lower_bound {
     shared = sharing.share_the_work(open, sources, forest, is_wanted)
     best = best.or_better(Routes.along(open, sources, is_wanted, shared))
@@ -290,7 +318,9 @@ fn draft_for(open: Graph, sources: [Int], wanted: [Int]) -> Draft {
 
   // Trying the plan for everyone too ensures that choosing nodes never costs a round.
   if best.rounds.size > lower_bound {
-    best = best.or_better(Routes.along(open, sources, is_wanted, plan(open, sources).broadcast))
+    everyone = plan(open, sources).broadcast
+    most_rounds = everyone.size
+    best = best.or_better(Routes.along(open, sources, is_wanted, everyone))
   }
 
   relays = best.relays(is_wanted)
@@ -298,5 +328,5 @@ fn draft_for(open: Graph, sources: [Int], wanted: [Int]) -> Draft {
   proof delivery_keeps_the_rules(open, sources, wanted, is_wanted, best, relays)
   proof unreached_are_listed(open, sources, wanted, is_wanted, forest, forest.unreached())
 
-  Draft { routes: best, lower_bound, relays, unreached }
+  Draft { routes: best, lower_bound, relays, unreached, most_rounds }
 }

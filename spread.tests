@@ -249,8 +249,8 @@ test "gathering runs the broadcast backward" {
 
 // Chosen nodes
 
-fn Case.planned_for(self, wanted: [Int], barred: [Int] = []) -> ChosenPlan {
-  plan_for(Graph.new(@node_count, @links), @starts, wanted, barred)
+fn Case.planned_for(self, wanted: [Int], barred: [Int] = [], canary: Int? = none) -> ChosenPlan {
+  plan_for(Graph.new(@node_count, @links), @starts, wanted, barred, canary)
 }
 
 // The rounds as the ticket writes them, with each round's calls in the order of their senders.
@@ -506,4 +506,89 @@ test "spines share the work when the hosts of a leaf are linked in a row" {
 
   // The last leaf hears in round 11, and 40 hosts in a row need 7 more, as on a wheel.
   expect planned.broadcast.size <= 20
+}
+
+// A canary
+
+// Counts from 1, as the ticket does.
+fn round_of(rounds: [List<Call>], node: Int) -> Int? {
+  1 + try rounds.find_where(calls => calls.any(call => call.to == node))
+}
+
+test "each sender on the way to the canary makes that call first" {
+  tree = Case { node_count: 7, links: [(0, 1), (0, 2), (1, 3), (1, 4), (2, 5), (2, 6)] }
+  planned = tree.planned_for([3, 4, 5, 6], canary: 6)
+  expect written(planned.broadcast) == ["0>2", "0>1 2>6", "1>3 2>5", "1>4"]
+  expect written(planned.gather) == ["4>1", "3>1 5>2", "1>0 6>2", "2>0"]
+  expect planned.lower_bound == 4 and planned.relays == [1, 2]
+}
+
+test "the calls that the canary passes keep their order" {
+  tree = Case { node_count: 7, links: [(0, 1), (1, 2), (2, 3), (0, 4), (0, 5), (0, 6)] }
+  planned = tree.planned_for(List.filled_by(7, node => node), canary: 6)
+  expect written(planned.broadcast) == ["0>6", "0>1", "0>4 1>2", "0>5 2>3"]
+}
+
+test "a canary counts as wanted, and is never a relay" {
+  apart = ring_of_six().planned_for([2], canary: 4)
+  expect written(apart.broadcast) == ["0>5", "0>1 5>4", "1>2"] and apart.relays == [1, 5]
+
+  on_the_way = ring_of_six().planned_for([2], canary: 1)
+  expect written(on_the_way.broadcast) == ["0>1", "1>2"] and on_the_way.relays.is_empty()
+}
+
+test "a canary that's a start, is barred or is out of reach moves no call" {
+  expect written(ring_of_six().planned_for([2], canary: 0).broadcast) == ["0>1", "1>2"]
+
+  barred = ring_of_six().planned_for([2], barred: [1], canary: 1)
+  expect written(barred.broadcast) == ["0>5", "5>4", "4>3", "3>2"] and barred.unreached == [1]
+
+  cut_off = ring_of_six().planned_for([2], barred: [3, 5], canary: 4)
+  expect written(cut_off.broadcast) == ["0>1", "1>2"] and cut_off.unreached == [4]
+}
+
+test "a canary that isn't in the graph is refused, just as a wanted node is" {
+  node = each(6, -1, Int.min_value(), Int.max_value())
+  expect ring_of_six().planned_for([2], canary: node) fails NoSuchNode { node, node_count: 6 }
+  expect ring_of_six().planned_for([7], canary: 6) fails NoSuchNode { node: 6, .. }
+  expect ring_of_six().planned_for([6], canary: 7) fails NoSuchNode { node: 6, .. }
+}
+
+test "a canary behind a spine doesn't wait for the other hosts" {
+  network = leaf_and_spine(36)
+  expect round_of(network.planned_for(all_hosts().wanted).broadcast, 1315) == 39
+
+  planned = network.planned_for(all_hosts().wanted, canary: 1315)
+  expect round_of(planned.broadcast, 1315) == 4 and planned.broadcast.size == 52
+}
+
+test "a canary on the start's leaf goes ahead of the spines" {
+  planned = leaf_and_spine(36).planned_for(last_hosts().wanted, canary: 75)
+  expect written(planned.broadcast[..2]) == ["36>4", "4>75"] and planned.broadcast.size == 13
+}
+
+test "a canary costs no round on a tree with one start" {
+  // The plan for everyone goes on to 4 and 5, so it would leave room. Node 6 is barred.
+  links = [(0, 1), (1, 2), (0, 3), (2, 4), (4, 5), (2, 6), (3, 6)]
+  tree = Case { node_count: 7, links, starts: each([0], [0, 0], [6, 0]) }
+  planned = tree.planned_for([2], barred: [6], canary: 3)
+  expect written(planned.broadcast) == ["0>1", "0>3 1>2"] and planned.lower_bound == 2
+}
+
+test "a canary that can't go first still passes the calls that can wait" {
+  // Node 0 has a path from 1 to 4, and the leaves 5, 6 and 7.
+  tree = Case { node_count: 8, links: [(0, 1), (1, 2), (2, 3), (3, 4), (0, 5), (0, 6), (0, 7)] }
+  planned = tree.planned_for(List.filled_by(8, node => node), canary: 7)
+  expect written(planned.broadcast) == ["0>1", "0>7 1>2", "0>5 2>3", "0>6 3>4"]
+}
+
+test "a canary never makes a plan longer than the one for everyone" {
+  square = Case { node_count: 4, links: [(0, 1), (1, 2), (2, 3), (3, 0)] }
+  expect written(square.planned_for([1, 2, 3], canary: 3).broadcast) == ["0>1", "0>3 1>2"]
+}
+
+test "a canary may cost a round when two starts each have a tree" {
+  links = [(0, 1), (1, 2), (0, 3), (4, 5), (5, 6), (6, 7)]
+  planned = Case { node_count: 8, links, starts: [0, 4] }.planned_for([2], canary: 3)
+  expect written(planned.broadcast) == ["0>3", "0>1", "1>2"] and planned.lower_bound == 2
 }
