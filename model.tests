@@ -62,6 +62,26 @@ pub fn fewest_rounds_for(links: [(Int, Int)], starts: [Int], wanted: [Int]) -> I
   rounds
 }
 
+// Tries every schedule of that many rounds, for one that serves the wanted nodes and has brought
+// the item to the canary by round `deadline`.
+pub fn can_serve_canary(
+  links: [(Int, Int)],
+  start: Int,
+  wanted: [Int],
+  rounds: Int,
+  canary: Int,
+  deadline: Int,
+) -> Bool {
+  var possible = Set.of([set_of([start])])
+  for round in 0..=rounds {
+    if round == deadline { possible.retain(informed => is_in(informed, canary)) }
+    if round == rounds { break }
+    for informed in possible.keys() { possible.add_all(after_one_round(links, informed)) }
+  }
+
+  possible.any(informed => wanted.all(node => is_in(informed, node)))
+}
+
 test "the model knows a star, a path and a square" {
   expect fewest_rounds([(0, 1), (0, 2), (0, 3)], [0]) == 3
   expect fewest_rounds([(0, 1), (1, 2), (2, 3)], [1]) == 2

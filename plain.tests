@@ -1,5 +1,5 @@
-// A plain version of what NOTES.md says a round should do, for graphs that are too large for
-// model.tests to search. It uses none of the package's code.
+// A plain version of what NOTES.md says a round and a canary should do, for graphs that are too
+// large for model.tests to search. It uses none of the package's code.
 
 import random
 import ./model
@@ -76,6 +76,41 @@ fn make_room(
   }
 
   false
+}
+
+// Each node makes its calls in turn, as soon as it has the item. `calls` has senders and receivers,
+// and each round of the result is sorted.
+pub fn played(starts: [Int], calls: [(Int, Int)]) -> List<List<(Int, Int)>> {
+  var informed = Set.of(starts), rounds = List<List<(Int, Int)>>()
+  loop {
+    var round = Map<Int, Int>()
+    for (from, to) in calls {
+      if informed.has(from) and not informed.has(to) and not round.has(from) { round[from] = to }
+    }
+
+    if round.is_empty() { return rounds }
+    informed.extend(round.values())
+    rounds.push(round.map((from, to) => (from, to)).sorted())
+  }
+}
+
+// From the start on, puts each call that leads to the canary in the first place among its sender's
+// that keeps the whole within `most_rounds`.
+pub fn moved_for(
+  starts: [Int],
+  take calls: List<(Int, Int)>,
+  canary: Int,
+  most_rounds: Int,
+) -> List<(Int, Int)> {
+  (from, to) = calls.first_where(call => call.1 == canary) else return calls
+  others = moved_for(starts, calls, from, most_rounds).filter(call => call.1 != to)
+  for place in 0..others.size {
+    if others[place].0 != from { continue }
+    tried = others[..place] + [(from, to)] + others[place..]
+    if played(starts, tried).size <= most_rounds { return tried }
+  }
+
+  others + [(from, to)]
 }
 
 test "the best receivers are those that a search of every round finds" (seed: u64) {

@@ -592,3 +592,76 @@ test "a canary may cost a round when two starts each have a tree" {
   planned = Case { node_count: 8, links, starts: [0, 4] }.planned_for([2], canary: 3)
   expect written(planned.broadcast) == ["0>3", "0>1", "1>2"] and planned.lower_bound == 2
 }
+
+fn pairs_of(rounds: [List<Call>]) -> List<List<(Int, Int)>> {
+  rounds.map(calls => calls.map(call => (call.from, call.to)).sorted())
+}
+
+// What rules 8 and 9 allow.
+fn most_rounds_for(open: Case, lower_bound: Int) -> Int {
+  reachable = open.reachable()
+  links = open.links.filter(((a, b)) => a != b and reachable.has(a))
+  link_count = Set.of(links.map(((a, b)) => (min(a, b), max(a, b)))).size
+  is_one_tree = Set.of(open.starts).size == 1 and link_count == reachable.size - 1
+  if is_one_tree { lower_bound } else { open.planned().broadcast.size }
+}
+
+// Returns the plan, for any further checks.
+fn expect_sound_canary(case: Case, choice: Choice, canary: Int) -> ChosenPlan {
+  planned = case.planned_for(choice.wanted, choice.barred, canary)
+  wanted = choice.wanted + [canary]
+  open = case.without(choice.barred)
+  expect_sound_delivery(open, wanted, planned)
+  expect_gathers_the_wanted(open, wanted, planned)
+
+  // Only the times of the calls change, and the canary is never later for it.
+  usual = case.planned_for(wanted, choice.barred)
+  calls = pairs_of(usual.broadcast).flat_map(round => round)
+  expect pairs_of(planned.broadcast).flat_map(round => round).sorted() == calls.sorted()
+  expect ChosenPlan { ..planned, broadcast: usual.broadcast, gather: usual.gather } == usual
+  if round_of(usual.broadcast, canary) is some(usual_round) {
+    expect round_of(planned.broadcast, canary) is some(round) and round <= usual_round
+  } else {
+    expect planned == usual
+  }
+
+  most_rounds = most_rounds_for(open, usual.lower_bound)
+  expect planned.broadcast.size <= min(most_rounds, usual.broadcast.size + 1)
+
+  // The ticket's order stands wherever the rules allow it.
+  in_front = plain.played(open.starts, plain.moved_for(open.starts, calls, canary, Int.max_value()))
+  if in_front.size <= most_rounds { expect pairs_of(planned.broadcast) == in_front }
+  expect pairs_of(planned.broadcast)
+    == plain.played(open.starts, plain.moved_for(open.starts, calls, canary, most_rounds))
+  planned
+}
+
+test "any node of a small graph can be the canary" (seed: u64) {
+  case = small_case(seed)
+  choice = drawn_choice(case, seed)
+  for canary in 0..case.node_count { _ = expect_sound_canary(case, choice, canary) }
+}
+
+test "a canary's calls are moved as in a plain version, on graphs of up to 300 nodes" (
+  seed: u64,
+  pick: u16,
+) {
+  case = larger_case(seed)
+  _ = expect_sound_canary(case, drawn_choice(case, seed), Int(pick) % case.node_count)
+}
+
+test "on a tree with one start, no schedule that's as short serves the canary sooner" (
+  picks: [u8; 9],
+  seed: u64,
+) {
+  links = List.filled_by(picks.size, i => (i + 1, Int(picks[i]) % (i + 1)))
+  case = Case { node_count: 10, links }
+  wanted = drawn_choice(case, seed).wanted
+  canary = 1 + Int(seed % 9)
+  planned = expect_sound_canary(case, Choice { wanted, barred: [] }, canary)
+  rounds = planned.broadcast.size
+  round = round_of(planned.broadcast, canary) else panic("the canary wasn't called")
+  expect rounds == model.fewest_rounds_for(links, [0], wanted + [canary])
+  expect model.can_serve_canary(links, 0, wanted, rounds, canary, deadline: round)
+  expect not model.can_serve_canary(links, 0, wanted, rounds, canary, deadline: round - 1)
+}
