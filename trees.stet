@@ -3,7 +3,7 @@
 part proofs/trees
 
 import ./branches { Branches }
-import ./forest { Forest }
+import ./forest { Forest, are_children }
 import ./graph { Graph }
 import ./rules
 import ./schedule { Call }
@@ -26,17 +26,42 @@ pub fn serve_longest_first(forest: Forest, branches: Branches) -> List<List<Call
   claim every calls in result { not calls.is_empty() }
   claim calls_every_child(forest, result) and rules.keeps_calling(result)
   claim suits_its_graph(forest, branches, result)
+  claim takes_turns(forest, branches.longest_first, result)
 
-  serve_in_turn(forest, branches.longest_first)
+  rounds = serve_in_turn(forest, branches.longest_first)
+  proof longest_first_suits(forest, branches, rounds)
+  rounds
 }
 
 // As soon as a node has the item, it calls one child in each round. `turns` has each node's
 // children, in the order that it calls them.
 pub fn serve_in_turn(forest: Forest, turns: [List<Int>]) -> List<List<Call>> {
+  proved require are_turns(forest, turns)
+  claim never panics
+  claim terminates
+  claim takes_turns(forest, turns, result)
+  claim every calls in result { not calls.is_empty() }
+  claim calls_every_child(forest, result) and rules.keeps_calling(result)
+
   var rounds = List<List<Call>>()
   var first_free_round = List.filled(forest.depth.size, 0)
-  for node in forest.order {
+  for at, node in forest.order {
+    invariant records(forest, turns, first_free_round, rounds)
+    invariant every other, round in first_free_round {
+      (round > 0) == forest.order[..at].has(forest.parent[other])
+    }
+
+    prove forest.depth[node] == 0 or forest.order[..at].has(forest.parent[node])
     for turn, child in turns[node] {
+      invariant records(forest, turns, first_free_round, rounds)
+      invariant first_free_round[node] + turn <= rounds.size
+      invariant every other, round in first_free_round {
+        (round > 0)
+          == (forest.order[..at].has(forest.parent[other]) or turns[node][..turn].has(other))
+      }
+
+      prove first_free_round[child] == 0
+      prove not forest.order[..at].has(child)
       round = first_free_round[node] + turn
       if round == rounds.size { rounds.push([]) }
       rounds[round].push(Call { from: node, to: child })
@@ -44,7 +69,21 @@ pub fn serve_in_turn(forest: Forest, turns: [List<Int>]) -> List<List<Call>> {
     }
   }
 
+  proof leaves_no_gap(forest, turns, first_free_round, rounds)
   rounds
+}
+
+// Whether `turns` has the children of each node of the forest, once each.
+pub spec fn are_turns(forest: Forest, turns: [List<Int>]) -> Bool {
+  turns.size == forest.depth.size and every node in forest.order {
+    are_children(turns[node], node, forest.parent)
+      and every child in forest.children[node] { turns[node].has(child) }
+  }
+}
+
+// Whether each node calls its children in that order, beginning as soon as it has the item.
+pub spec fn takes_turns(forest: Forest, turns: [List<Int>], rounds: [List<Call>]) -> Bool {
+  any arrival: List<Int> { is_finished(forest, turns, arrival, rounds) }
 }
 
 // Whether the calls are just those from each node of the forest to its children.

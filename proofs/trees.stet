@@ -48,16 +48,13 @@ pub proof fn tree_is_recognized(graph: Graph, starts: [Int], forest: Forest, bra
   }
 }
 
-// Whether `rounds` has just the calls that `arrival` tells of, each in the child's turn, and has
-// room for the branches beyond them. A node's arrival is 0 until it has been given a call.
-spec fn records(forest: Forest, branches: Branches, arrival: [Int], rounds: [List<Call>]) -> Bool {
+// Whether `rounds` has just the calls that `arrival` tells of, each in the child's turn, and no
+// empty round. A node's arrival is 0 until it has been given a call.
+spec fn records(forest: Forest, turns: [List<Int>], arrival: [Int], rounds: [List<Call>]) -> Bool {
   arrival.size == forest.depth.size
-    and branches.need.size == arrival.size
-    and branches.longest_first.size == arrival.size
+    and turns.size == arrival.size
     and (every node, done in arrival {
-      0 <= done <= rounds.size
-        and (done == 0 or rules.is_called(rounds[done - 1], node))
-        and if done > 0 or forest.depth[node] == 0 { done + branches.need[node] <= rounds.size }
+      0 <= done <= rounds.size and (done == 0 or rules.is_called(rounds[done - 1], node))
     })
     and (every round, calls in rounds {
       every call in calls {
@@ -66,105 +63,142 @@ spec fn records(forest: Forest, branches: Branches, arrival: [Int], rounds: [Lis
           and call.from == forest.parent[call.to]
           and arrival[call.to] == round + 1
           and (arrival[call.from] > 0 or forest.depth[call.from] == 0)
-          and branches.longest_first[call.from].get(round - arrival[call.from]) == call.to
+          and turns[call.from].get(round - arrival[call.from]) == call.to
       }
     })
-    and every calls in rounds { calls.all_distinct(call => call.to) }
+    and every calls in rounds { not calls.is_empty() and calls.all_distinct(call => call.to) }
+}
+
+// Every node that isn't a start has been given its call.
+pub spec fn is_finished(
+  forest: Forest,
+  turns: [List<Int>],
+  arrival: [Int],
+  rounds: [List<Call>],
+) -> Bool {
+  are_turns(forest, turns)
+    and records(forest, turns, arrival, rounds)
+    and every node, links in forest.depth { (links > 0) == (arrival[node] > 0) }
+}
+
+pub proof fn keeps_time(
+  starts: [Int],
+  forest: Forest,
+  turns: [List<Int>],
+  arrival: [Int],
+  rounds: [List<Call>],
+) {
+  require is_finished(forest, turns, arrival, rounds)
+  require every node, links in forest.depth { (links == 0) == starts.has(node) }
+  claim every done in 0..=rounds.size {
+    every node, links in forest.depth {
+      rules.has_item(starts, rounds, done, node) == (links >= 0 and arrival[node] <= done)
+    }
+  }
+
+  claim rules.sends_after_receiving(starts, rounds) and rules.has_one_call_at_a_time(rounds)
+  claim rules.never_repeats(starts, rounds)
 }
 
 proof fn keeps_the_rules(
   graph: Graph,
   starts: [Int],
   forest: Forest,
-  branches: Branches,
+  turns: [List<Int>],
   arrival: [Int],
   rounds: [List<Call>],
 ) {
-  require forest.spans(graph, starts), is_finished(forest, branches, arrival, rounds)
+  require forest.spans(graph, starts), is_finished(forest, turns, arrival, rounds)
   claim rules.is_schedule(graph, starts, rounds) and rules.never_repeats(starts, rounds)
 
-  prove every done in 0..=rounds.size {
-    every node, links in forest.depth {
-      rules.has_item(starts, rounds, done, node) == (links >= 0 and arrival[node] <= done)
-    }
-  }
+  keeps_time(starts, forest, turns, arrival, rounds)
 }
 
-// Every node that isn't a start has been given its call.
-spec fn is_finished(
+pub proof fn calls_in_turn(
   forest: Forest,
-  branches: Branches,
-  arrival: [Int],
-  rounds: [List<Call>],
-) -> Bool {
-  branches.knows_needs(forest)
-    and records(forest, branches, arrival, rounds)
-    and every node, links in forest.depth { (links > 0) == (arrival[node] > 0) }
-}
-
-proof fn calls_in_turn(
-  forest: Forest,
-  branches: Branches,
+  turns: [List<Int>],
   arrival: [Int],
   rounds: [List<Call>],
   node: Int,
 ) {
-  require is_finished(forest, branches, arrival, rounds), forest.order.has(node)
-  claim every turn, child in branches.longest_first[node] {
+  require is_finished(forest, turns, arrival, rounds), forest.order.has(node)
+  claim every turn, child in turns[node] {
     forest.order.has(child)
       and arrival[child] == arrival[node] + turn + 1
       and rules.is_called(rounds[arrival[node] + turn], child)
   }
 }
 
-// The node is busy until it calls the child whose branch ends last, and that branch is busy after.
-proof fn branch_stays_busy(
+// The rounds go on until the child whose branch ends last has had all that it needs.
+pub proof fn branch_takes_its_need(
   forest: Forest,
   branches: Branches,
   arrival: [Int],
   rounds: [List<Call>],
   node: Int,
-  round: Int,
 ) {
-  require is_finished(forest, branches, arrival, rounds), forest.order.has(node)
-  require arrival[node] <= round < arrival[node] + branches.need[node]
+  require branches.knows_needs(forest), is_finished(forest, branches.longest_first, arrival, rounds)
+  require forest.order.has(node)
   decreases rounds.size - arrival[node]
-  claim not rounds[round].is_empty()
+  claim arrival[node] + branches.need[node] <= rounds.size
 
-  calls_in_turn(forest, branches, arrival, rounds, node)
-  spec children = branches.longest_first[node]
-  if round - arrival[node] < children.size {
-    prove rules.is_called(rounds[round], children[round - arrival[node]])  // It's still calling.
-  } else {
-    prove every turn, child in children {
-      if turn + 1 + branches.need[child] == branches.need[node] { not rounds[round].is_empty() }
-    } by {
-      branch_stays_busy(forest, branches, arrival, rounds, child, round)
-    }
+  calls_in_turn(forest, branches.longest_first, arrival, rounds, node)
+  prove every child in branches.longest_first[node] {
+    arrival[child] + branches.need[child] <= rounds.size
+  } by {
+    branch_takes_its_need(forest, branches, arrival, rounds, child)
   }
 }
 
-proof fn no_round_is_empty(
+// Whether each node's `room` is enough rounds to call its children in turn, and give each its own.
+pub spec fn has_room(forest: Forest, turns: [List<Int>], room: [Int]) -> Bool {
+  are_turns(forest, turns) and room.size == turns.size and every node in forest.order {
+    room[node] >= 0 and every turn, child in turns[node] { turn + 1 + room[child] <= room[node] }
+  }
+}
+
+proof fn branch_fits_its_start(
   forest: Forest,
-  branches: Branches,
+  turns: [List<Int>],
+  room: [Int],
+  arrival: [Int],
+  rounds: [List<Call>],
+  node: Int,
+) {
+  require is_finished(forest, turns, arrival, rounds), has_room(forest, turns, room)
+  require forest.order.has(node)
+  decreases forest.depth[node]
+  claim any start in forest.order {
+    forest.depth[start] == 0 and arrival[node] + room[node] <= room[start]
+  }
+
+  if forest.depth[node] > 0 {
+    spec parent = forest.parent[node]
+    branch_fits_its_start(forest, turns, room, arrival, rounds, parent)
+    calls_in_turn(forest, turns, arrival, rounds, parent)
+    prove turns[parent].has(node)
+    prove arrival[node] + room[node] <= arrival[parent] + room[parent]
+  }
+}
+
+pub proof fn rounds_fit_a_start(
+  forest: Forest,
+  turns: [List<Int>],
+  room: [Int],
   arrival: [Int],
   rounds: [List<Call>],
 ) {
-  require is_finished(forest, branches, arrival, rounds),
-    is_need_of_a_start(forest, branches, rounds.size)
-  claim every calls in rounds { not calls.is_empty() }
+  require is_finished(forest, turns, arrival, rounds), has_room(forest, turns, room)
+  claim rounds.size == 0
+    or any start in forest.order { forest.depth[start] == 0 and rounds.size <= room[start] }
 
-  prove every node in forest.order {
-    every round, calls in rounds {
-      if forest.depth[node] == 0 and branches.need[node] == rounds.size { not calls.is_empty() }
-    }
-  } by {
-    branch_stays_busy(forest, branches, arrival, rounds, node, round)
+  if rounds.last() is some(calls) {
+    branch_fits_its_start(forest, turns, room, arrival, rounds, calls[0].to)
   }
 }
 
-proof fn leaves_no_gap(forest: Forest, branches: Branches, arrival: [Int], rounds: [List<Call>]) {
-  require is_finished(forest, branches, arrival, rounds)
+proof fn leaves_no_gap(forest: Forest, turns: [List<Int>], arrival: [Int], rounds: [List<Call>]) {
+  require is_finished(forest, turns, arrival, rounds)
   claim calls_every_child(forest, rounds) and rules.keeps_calling(rounds)
 
   prove every round in 1..rounds.size {
@@ -174,10 +208,10 @@ proof fn leaves_no_gap(forest: Forest, branches: Branches, arrival: [Int], round
   } by {
     spec turn = round - arrival[call.from]
     if turn > 0 {
-      calls_in_turn(forest, branches, arrival, rounds, call.from)
+      calls_in_turn(forest, turns, arrival, rounds, call.from)
 
       // On its first turn it has just heard, and on any other it has just called another child.
-      prove rules.is_called(rounds[round - 1], branches.longest_first[call.from][turn - 1])
+      prove rules.is_called(rounds[round - 1], turns[call.from][turn - 1])
     }
   }
 }
@@ -200,7 +234,7 @@ proof fn is_matched_in_turn(
   call: Call,
 ) {
   require forest.spans(graph, starts), branches.measures(graph, forest), branches.all_hang(forest)
-  require is_finished(forest, branches, arrival, rounds), 0 <= round < rounds.size
+  require is_finished(forest, branches.longest_first, arrival, rounds), 0 <= round < rounds.size
   require graph.has_link(call.to, call.from),
     rules.has_item(starts, rounds, round, call.from),
     not rules.has_item(starts, rounds, round, call.to)
@@ -213,7 +247,7 @@ proof fn is_matched_in_turn(
 
   prove forest.depth[call.from] >= 0 and arrival[call.from] <= round
   prove forest.order.has(call.to) and forest.order.has(call.from)
-  calls_in_turn(forest, branches, arrival, rounds, call.from)
+  calls_in_turn(forest, branches.longest_first, arrival, rounds, call.from)
   prove branches.longest_first[call.from].has(call.to)
 }
 
@@ -226,7 +260,7 @@ proof fn favors_the_longest(
   rounds: [List<Call>],
 ) {
   require forest.spans(graph, starts), branches.measures(graph, forest), branches.all_hang(forest)
-  require is_finished(forest, branches, arrival, rounds)
+  require is_finished(forest, branches.longest_first, arrival, rounds)
   claim branches.are_favored(graph, starts, forest, rounds)
 
   prove every need: Int {
@@ -262,8 +296,14 @@ proof fn finished_schedule_suits(
   arrival: [Int],
   rounds: [List<Call>],
 ) {
-  require is_finished(forest, branches, arrival, rounds)
+  require branches.knows_needs(forest), is_finished(forest, branches.longest_first, arrival, rounds)
   claim suits_its_graph(forest, branches, rounds)
+  claim is_need_of_a_start(forest, branches, rounds.size) by {
+    rounds_fit_a_start(forest, branches.longest_first, branches.need, arrival, rounds)
+    prove every node in forest.order { branches.need[node] <= rounds.size } by {
+      branch_takes_its_need(forest, branches, arrival, rounds, node)
+    }
+  }
 
   prove every graph: Graph {
     every starts: List<Int> {
@@ -274,9 +314,24 @@ proof fn finished_schedule_suits(
       }
     }
   } by {
-    keeps_the_rules(graph, starts, forest, branches, arrival, rounds)
+    keeps_the_rules(graph, starts, forest, branches.longest_first, arrival, rounds)
     if branches.all_hang(forest) {
       favors_the_longest(graph, starts, forest, branches, arrival, rounds)
     }
+  }
+}
+
+proof fn longest_first_suits(forest: Forest, branches: Branches, rounds: [List<Call>]) {
+  require branches.knows_needs(forest), takes_turns(forest, branches.longest_first, rounds)
+  claim suits_its_graph(forest, branches, rounds)
+    and is_need_of_a_start(forest, branches, rounds.size)
+
+  prove every arrival: List<Int> {
+    if is_finished(forest, branches.longest_first, arrival, rounds) {
+      suits_its_graph(forest, branches, rounds)
+        and is_need_of_a_start(forest, branches, rounds.size)
+    }
+  } by {
+    finished_schedule_suits(forest, branches, arrival, rounds)
   }
 }
