@@ -1,3 +1,4 @@
+import ./branches { Branches }
 import ./graph { Graph }
 
 // Node 0 has a path from 1 to 4, a leaf, 5, and a fork, 6, with the leaves 7 and 8. Node 9 is out
@@ -5,7 +6,8 @@ import ./graph { Graph }
 fn receivers_for(canary: Int, most_rounds: Int) -> List<List<Int>> {
   graph = Graph.new(10, [(0, 1), (1, 2), (2, 3), (3, 4), (0, 5), (0, 6), (6, 7), (6, 8)])
   forest = Forest.grow(graph, [0])
-  rounds = serve_early(forest, Branches.measure(graph, forest), canary, most_rounds)
+  usual = trees.serve_longest_first(forest, Branches.measure(graph, forest))
+  rounds = serve_early(Routes.along(graph, [0], [true; 10], usual), canary, most_rounds)
   rounds.map(calls => calls.map(call => call.to).sorted())
 }
 

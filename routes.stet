@@ -20,6 +20,7 @@ pub type Routes {
   claim @branches.knows_needs(@forest)
     and trees.is_need_of_a_start(@forest, @branches, @rounds.size)
     and trees.takes_turns(@forest, @branches.longest_first, @rounds)
+    and trees.calls_every_child(@forest, @rounds)
 
 // Keeps the calls of `rounds` that lead to a wanted node. They form trees, which are scheduled
 // afresh. That closes the gaps that the other calls leave, and never takes more rounds.

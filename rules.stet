@@ -293,3 +293,18 @@ pub spec fn with_canary(wanted: [Int], canary: Int?) -> [Int] {
 pub spec fn is_one(starts: [Int]) -> Bool {
   every start in starts { start == starts[0] }
 }
+
+pub spec fn has_same_calls(rounds: [List<Call>], usual: [List<Call>]) -> Bool {
+  every from: Int {
+    every to: Int { has_call(rounds, from, to) == has_call(usual, from, to) }
+  }
+}
+
+// If the node is called in the `usual` rounds, it's called at least as early in these.
+pub spec fn is_no_later(node: Int, rounds: [List<Call>], usual: [List<Call>]) -> Bool {
+  every usual_round, usual_calls in usual {
+    if is_called(usual_calls, node) {
+      any round, calls in rounds { round <= usual_round and is_called(calls, node) }
+    }
+  }
+}

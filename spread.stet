@@ -260,7 +260,7 @@ pub fn plan_for(
   Draft { routes, lower_bound, relays, unreached, most_rounds } = draft_for(open, sources, targets)
   broadcast = if canary is some(node) {
     limit = most_rounds else plan(open, sources).broadcast.size
-    canaries.serve_early(routes.forest, routes.branches, node, limit)
+    canaries.serve_early(routes, node, limit)
   } else {
     routes.rounds
   }
