@@ -104,3 +104,28 @@ pub proof fn a_tree_gets_the_fewest_rounds(
     forest_is_a_tree(tree, [start], forest)
   }
 }
+
+// The canary may be among the wanted nodes already. If not, it's added for the usual plan.
+pub proof fn a_canary_only_changes_the_times(
+  graph: Graph,
+  starts: [Int],
+  wanted: [Int],
+  barred: [Int],
+  canary: Int,
+  all_wanted: [Int],
+) {
+  require all_wanted == if wanted.has(canary) { wanted } else { wanted + [canary] }
+  require every node in starts + all_wanted + barred { graph.has_node(node) }
+
+  spec early = spread.plan_for(graph, starts, wanted, barred, canary)
+  spec usual = spread.plan_for(graph, starts, all_wanted, barred)
+
+  claim rules.is_no_later(canary, early.broadcast, usual.broadcast)
+  claim rules.has_same_calls(early.broadcast, usual.broadcast)
+  claim early.relays == usual.relays
+    and early.unreached == usual.unreached
+    and early.lower_bound == usual.lower_bound
+
+  // The other nodes aren't kept waiting long.
+  claim early.broadcast.size <= usual.broadcast.size + 1
+}

@@ -246,6 +246,22 @@ pub fn plan_for(
     result.broadcast.size <= everyone.broadcast.size
   }
 
+  // A canary only changes the times of the draft's calls. From this, proved.stet compares a plan
+  // that has one with a plan in which it's an ordinary wanted node.
+  claim if succeeds and draft_for(rest, senders, all_wanted) returns draft {
+    usual_rounds = draft.routes.rounds
+    result.lower_bound == draft.lower_bound
+      and result.relays == draft.relays
+      and result.unreached == draft.unreached
+      and if canary is some(node) {
+        rules.has_same_calls(result.broadcast, usual_rounds)
+          and rules.is_no_later(node, result.broadcast, usual_rounds)
+          and result.broadcast.size <= usual_rounds.size + 1
+      } else {
+        result.broadcast == usual_rounds
+      }
+  }
+
   var targets = copy wanted
   if canary is some(node) { targets.push_unique(node) }
 
@@ -257,18 +273,19 @@ pub fn plan_for(
   is_barred = graph.flags_for(barred)
   open = graph.without(barred)
   sources = starts.filter(start => not is_barred[start])
+  prove sources == senders and targets == all_wanted
   Draft { routes, lower_bound, relays, unreached, most_rounds } = draft_for(open, sources, targets)
   broadcast = if canary is some(node) {
     limit = most_rounds else plan(open, sources).broadcast.size
-    canaries.serve_early(routes, node, limit)
+    moved = canaries.serve_early(routes, node, limit)
+    proof same_calls_deliver(open, sources, targets, routes.forest, routes.rounds, moved, relays)
+    moved
   } else {
     routes.rounds
   }
 
-  prove sources == senders
   prove rules.keeps_off(barred, broadcast) and rules.follows_links(graph, broadcast)
   prove every relay in relays { not barred.has(relay) and not sources.has(relay) }
-  proof everyone_includes_the_wanted(open, sources, targets)
 
   ChosenPlan { broadcast, gather: schedule.reversed(broadcast), lower_bound, relays, unreached }
 }
@@ -286,6 +303,32 @@ data Draft {
 
 // `open` and `sources` are what's left of the graph and the starts without the barred nodes.
 fn draft_for(open: Graph, sources: [Int], wanted: [Int]) -> Draft {
+  proved require every node in sources + wanted { open.has_node(node) }
+  claim never panics
+  claim terminates
+  claim result.routes.forest.depth.size == open.node_count()
+    and every node, links in result.routes.forest.depth { (links == 0) == sources.has(node) }
+
+  claim delivers(open, sources, wanted, result.routes.rounds, result.relays)
+  claim rules.lists_the_unreached(open, sources, wanted, result.unreached)
+  claim every rival: List<List<Call>> {
+    if rules.serves(open, sources, wanted, rival) { rival.size >= result.lower_bound }
+  }
+
+  claim result.lower_bound >= 0
+    and rules.allows_for_distance_to(open, sources, wanted, result.lower_bound)
+    and rules.allows_for_doubling_to(open, sources, wanted, result.lower_bound)
+
+  claim if rules.is_tree(open, sources) {
+    result.routes.rounds.size == result.lower_bound
+      and if rules.is_one(sources) { result.most_rounds == result.lower_bound }
+  }
+
+  claim if result.most_rounds is some(most) { result.routes.rounds.size <= most }
+  claim if plan(open, sources) returns everyone {
+    (result.most_rounds else result.routes.rounds.size) <= everyone.broadcast.size
+  }
+
   is_wanted = open.flags_for(wanted)
 
   // The shortest paths to the wanted nodes. On a tree, there are no others.
@@ -318,15 +361,19 @@ fn draft_for(open: Graph, sources: [Int], wanted: [Int]) -> Draft {
 
   // Trying the plan for everyone too ensures that choosing nodes never costs a round.
   if best.rounds.size > lower_bound {
-    everyone = plan(open, sources).broadcast
-    most_rounds = everyone.size
-    best = best.or_better(Routes.along(open, sources, is_wanted, everyone))
+    everyone = plan(open, sources) catch _ { panic("a start isn't in the graph") }
+    most_rounds = everyone.broadcast.size
+    best = best.or_better(Routes.along(open, sources, is_wanted, everyone.broadcast))
   }
 
   relays = best.relays(is_wanted)
   unreached = forest.unreached().filter(node => is_wanted[node])
   proof delivery_keeps_the_rules(open, sources, wanted, is_wanted, best, relays)
   proof unreached_are_listed(open, sources, wanted, is_wanted, forest, forest.unreached())
+  proof everyone_includes_the_wanted(open, sources, wanted)
+  prove if rules.is_tree(open, sources) and rules.is_one(sources) { is_one_tree } by {
+    trees.tree_is_recognized(open, sources, forest, branches)
+  }
 
   Draft { routes: best, lower_bound, relays, unreached, most_rounds }
 }

@@ -199,3 +199,42 @@ proof fn everyone_includes_the_wanted(graph: Graph, starts: [Int], wanted: [Int]
     }
   }
 }
+
+spec fn delivers(
+  graph: Graph,
+  starts: [Int],
+  wanted: [Int],
+  rounds: [List<Call>],
+  relays: [Int],
+) -> Bool {
+  rules.serves(graph, starts, wanted, rounds)
+    and rules.never_repeats(starts, rounds)
+    and rules.wastes_no_copy(wanted, rounds)
+    and rules.lists_the_relays(wanted, rounds, relays)
+    and rules.keeps_calling(rounds)
+    and every calls in rounds { not calls.is_empty() }
+}
+
+proof fn same_calls_deliver(
+  graph: Graph,
+  starts: [Int],
+  wanted: [Int],
+  forest: Forest,
+  usual: [List<Call>],
+  moved: [List<Call>],
+  relays: [Int],
+) {
+  require delivers(graph, starts, wanted, usual, relays), rules.has_same_calls(moved, usual)
+  require every node, links in forest.depth { (links == 0) == starts.has(node) }
+  require canaries.keeps_time(forest, moved), rules.keeps_calling(moved)
+  require every calls in moved { not calls.is_empty() }
+  claim delivers(graph, starts, wanted, moved, relays)
+
+  prove every calls in moved {
+    every call in calls { rules.has_call(usual, call.from, call.to) }
+  }
+
+  prove every calls in usual {
+    every call in calls { rules.has_call(moved, call.from, call.to) }
+  }
+}
