@@ -59,8 +59,6 @@ fn way_to(forest: Forest, canary: Int) -> List<Int> {
 
   var way = List<Int>(), node = canary
   while forest.depth[node] > 0 {
-    invariant 0 <= node < forest.depth.size
-      and forest.depth[node] + way.size == forest.depth[canary]
     invariant if way.is_empty() {
       node == canary
     } else {

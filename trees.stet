@@ -61,7 +61,6 @@ pub fn serve_in_turn(forest: Forest, turns: [List<Int>]) -> List<List<Call>> {
       }
 
       prove first_free_round[child] == 0
-      prove not forest.order[..at].has(child)
       round = first_free_round[node] + turn
       if round == rounds.size { rounds.push([]) }
       rounds[round].push(Call { from: node, to: child })

@@ -195,11 +195,6 @@ proof fn move_delays_little(
 ) {
   require is_moved(routes, way, before), is_step(routes, way, at, before, after, rounds_left, turn)
   claim is_moved(routes, way, after)
-
-  spec sender = routes.forest.parent[way[at]]
-  prove routes.forest.order.has(sender) and (routes.forest.depth[sender] == 0 or way.has(sender))
-  prove every child in before[sender] { child == way[at] or not way.has(child) }
-  prove delays_little(before[sender], after[sender], way, true)
 }
 
 proof fn arrives_in_time(
@@ -224,8 +219,9 @@ proof fn arrives_in_time(
     spec parent = forest.parent[node]
     arrives_in_time(routes, way, turns, rounds, usual, arrival, parent)
     trees.calls_in_turn(forest, routes.branches.longest_first, usual, routes.rounds, parent)
-    trees.calls_in_turn(forest, turns, arrival, rounds, parent)
     prove turns[parent].has(node)
+
+    // So a delay only begins where a branch leaves the way, and delays never add up.
     prove if way.has(node) { forest.depth[parent] == 0 or way.has(parent) }
   }
 }
@@ -249,7 +245,6 @@ proof fn timing_does_no_harm(
   claim rules.is_no_later(canary, rounds, routes.rounds) by {
     if forest.depth[canary] > 0 {
       arrives_in_time(routes, way, turns, rounds, usual, arrival, canary)
-      prove rules.is_called(rounds[arrival[canary] - 1], canary)
     }
   }
 

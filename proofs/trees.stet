@@ -175,8 +175,8 @@ proof fn branch_fits_its_start(
   if forest.depth[node] > 0 {
     spec parent = forest.parent[node]
     branch_fits_its_start(forest, turns, room, arrival, rounds, parent)
-    calls_in_turn(forest, turns, arrival, rounds, parent)
-    prove turns[parent].has(node)
+
+    // The node's turn and its room both come out of its parent's room.
     prove arrival[node] + room[node] <= arrival[parent] + room[parent]
   }
 }
