@@ -1,5 +1,5 @@
 # spread
-Schedules who passes an item to whom when each node can call only one neighbor in a round, as when a file is copied across a cluster. You give it a graph and the nodes that start with the item. It gives you the calls by round, a lower bound on the rounds, and the schedule in reverse for gathering results. It can plan for everyone, or [for chosen nodes](#sending-to-chosen-nodes).
+Schedules who passes an item to whom when each node can call only one neighbor in a round, as when a file is copied across a cluster. You give it a graph and the nodes that start with the item. It gives you the calls by round, a lower bound on the rounds, and the schedule in reverse for gathering results. It can plan for everyone, or [for chosen nodes](#sending-to-chosen-nodes), one of which may be [served early](#serving-a-canary-early).
 
 Add it with `stet add DIR local/spread`, where DIR is this folder.
 
@@ -76,6 +76,37 @@ On a tree with one starting node, the plan has the fewest rounds. Elsewhere it's
 
 A million nodes take under a second on a tree, about 2 seconds on a leaf-and-spine network, and 7 to 10 on a random graph with three million links, whether few or most are wanted.
 
+## Serving a canary early
+Give `plan_for` a `canary` to have one node get the item early, such as the host that tries a release while the copying goes on.
+
+```stet
+import local/spread
+
+fn main() {
+  // Node 0 serves 1 and 2, which have two hosts each. Host 6 would otherwise be last, in round 4.
+  graph = spread.Graph.new(7, [(0, 1), (0, 2), (1, 3), (1, 4), (2, 5), (2, 6)])
+  plan = spread.plan_for(graph, [0], wanted: [3, 4, 5, 6], canary: 6)
+
+  for round, calls in plan.broadcast {
+    for call in calls { Console.print("round {round + 1}: {call.from} calls {call.to}") }
+  }
+}
+```
+```text
+round 1: 0 calls 2
+round 2: 0 calls 1
+round 2: 2 calls 6
+round 3: 1 calls 3
+round 3: 2 calls 5
+round 4: 1 calls 4
+```
+
+The canary counts as wanted, whether or not it's in that list. Who calls whom is the same as if it were an ordinary wanted node, so its route needn't be the shortest. Each sender on that route makes the call that leads to the canary first, and all other calls keep their order. A canary that's barred, out of reach or a starting node moves no call.
+
+That can make the plan one round longer, but **the promises above come first**: a tree with one starting node still gets the fewest rounds, and no plan has more than `plan` would without the barred nodes. Where going first would break one of those, each call on the route moves only as far ahead as they allow, which may be not at all.
+
+With a canary, a million nodes take about a second on a tree, 3 on a leaf-and-spine network, and 10 to 15 on a random graph with three million links.
+
 ## How good the schedule for everyone is
 On a tree with one starting node it's the best possible: each node serves the branch that needs longest first. With cycles or several starting nodes it may not be the best, which in general is NP-hard to find. Each round then has as many calls as it can, and favors the receivers that have most beyond them. Where many receivers tie, as on the rim of a wheel, the node numbers decide, and an unlucky numbering can take many times as many rounds.
 
@@ -94,7 +125,7 @@ For every graph and every list of starting nodes:
 - Nor could it bring the item to more of the most urgent nodes, wherever you draw that line. Urgency is measured on a breadth-first forest from the starting nodes, by the rounds that a node's branch needs and then by its size. Where no node has a choice of whom to hear from, as on a tree with one starting node, size doesn't count.
 - `gather` is `broadcast` in reverse. Each node that was sent the item reports once, after all those that report to it, to a starting node or to one that reports later.
 
-For chosen nodes, with any lists of wanted and barred nodes, and as if the barred nodes and their links weren't there:
+For chosen nodes, with any lists of wanted and barred nodes, with or without a canary, and as if the barred nodes and their links weren't there:
 - `plan_for` finishes, and never panics. It refuses input just when it names a node that isn't there, and the `NoSuchNode` holds such a node.
 - No node sends before it has received, calls a node that isn't its neighbor, or takes part in two calls in a round. No barred node is in a call.
 - Every wanted node that can be reached, and lacks the item, receives it exactly once. Any other node receives at most once, and only if it passes the item on.
@@ -104,6 +135,13 @@ For chosen nodes, with any lists of wanted and barred nodes, and as if the barre
 - With one starting node that can reach no cycle, `broadcast` has exactly that many rounds.
 - `broadcast` has no more rounds than `plan` gives on the graph that's left. That graph has just the links between nodes that aren't barred. That they keep their order, which can break ties in `plan`, is only tested.
 - `gather` is `broadcast` in reverse, and loses no result, just as above.
+
+A canary counts as wanted in all of those. Compared with the plan in which it's an ordinary wanted node:
+- It never receives later.
+- Who calls whom is the same, and so are `relays`, `unreached` and `lower_bound`.
+- The plan has at most one round more.
+
+That its calls really are moved ahead is only tested.
 
 The claims are on `plan`, `plan_for` and `Graph.new`, and in proved.stet. The words that they use are defined in rules.stet, and urgency in forest.stet and branches.stet.
 
@@ -118,4 +156,5 @@ The claims are on `plan`, `plan_for` and `Graph.new`, and in proved.stet. The wo
 - That planning is quick enough for a million nodes, on several shapes, and that its time doesn't grow with the square of the size on drawn networks of racks that share hubs. No limit on time is proved, so some other shape may be slower. The times above were measured by hand.
 - That spines and hubs share the work for chosen nodes, on a few networks, some also renumbered at random. That wanted nodes which are all linked use no relay, and that the bound for chosen nodes allows for a hub, on one example each.
 - That the order of the wanted and barred nodes, and repeats, change nothing, on drawn graphs of up to 300 nodes. Those plans are also played out against the rules, and the bounds of smaller ones are compared with a search of every schedule.
+- That a canary's calls move as far ahead as is allowed, and that the others keep their order, against a plain version on drawn graphs of up to 300 nodes. On drawn trees of 10 nodes with one start, a search of every schedule finds none that's as short and serves the canary sooner.
 - The wording of a `NoSuchNode`'s message.
