@@ -115,46 +115,49 @@ The lower bound allows for doubling, for distance, and for trees that only one n
 Planning for a million nodes takes under a second on a tree or a grid with one starting node. It takes about 4 seconds on a random graph with three million links, and up to about 6 on such a graph or a grid when half the nodes start with the item. More links take longer, such as 18 seconds for 21 million.
 
 ## What's proved
-For every graph and every list of starting nodes:
-- `Graph.new` and `plan` finish, and never panic. They refuse input just when it names a node that isn't there, and the `NoSuchNode` holds such a node. The graph has just the links that you gave it.
-- No node sends before it has received, calls a node that isn't its neighbor, or takes part in two calls in a round.
-- Every reachable node that lacks the item receives it exactly once, and no other node does. `unreached` lists, in order, just the nodes that have no path from a starting node.
-- No schedule has fewer rounds than `lower_bound`. It's at least the distance from the starting nodes to the farthest node that they reach, and at least the rounds that doubling would take.
-- On a tree with one starting node, `broadcast` has exactly that many rounds, so none is shorter. That's proved for both of the usual meanings of a tree: no cycle can be reached, or the graph is connected and has one link fewer than it has nodes.
-- No round is empty, and no other round in its place could bring the item to more nodes.
-- Nor could it bring the item to more of the most urgent nodes, wherever you draw that line. Urgency is measured on a breadth-first forest from the starting nodes, by the rounds that a node's branch needs and then by its size. Where no node has a choice of whom to hear from, as on a tree with one starting node, size doesn't count.
-- `gather` is `broadcast` in reverse. Each node that was sent the item reports once, after all those that report to it, to a starting node or to one that reports later.
+These hold for every graph and every list of nodes. For `plan_for`, the barred nodes and their links count as not being there, and a canary counts as wanted.
 
-For chosen nodes, with any lists of wanted and barred nodes, with or without a canary, and as if the barred nodes and their links weren't there:
-- `plan_for` finishes, and never panics. It refuses input just when it names a node that isn't there, and the `NoSuchNode` holds such a node.
-- No node sends before it has received, calls a node that isn't its neighbor, or takes part in two calls in a round. No barred node is in a call.
-- Every wanted node that can be reached, and lacks the item, receives it exactly once. Any other node receives at most once, and only if it passes the item on.
-- `relays` lists just those other nodes, in order, and none is a starting node. `unreached` lists, in order, just the wanted nodes that are barred or have no path from a starting node.
-- No round is empty, and a sender makes its calls in consecutive rounds, beginning as soon as it has the item.
-- No schedule serves the wanted nodes in fewer rounds than `lower_bound`. It's at least the distance to the farthest wanted node that can be reached, and at least the rounds that doubling would take.
-- With one starting node that can reach no cycle, `broadcast` has exactly that many rounds.
-- `broadcast` has no more rounds than `plan` gives on the graph that's left. That graph has just the links between nodes that aren't barred. That they keep their order, which can break ties in `plan`, is only tested.
-- `gather` is `broadcast` in reverse, and loses no result, just as above.
+Of both `plan` and `plan_for`:
+- They finish and never panic, and the same goes for `Graph.new`. Its node count is a `Size`, so passing a negative one panics in your own code.
+- All three refuse input just when it names a node that isn't there, and the `NoSuchNode` holds such a node. The graph has just the links that you gave it.
+- No node sends before it has received, calls a node that isn't its neighbor, or takes part in two calls in a round. No round is empty.
+- No schedule serves the same nodes in fewer rounds than `lower_bound`.
+- `lower_bound` is at least the distance to the farthest node that has to be served. It's also at least the rounds that it would take if the nodes that have the item doubled in every round.
+- On a tree with one starting node, `broadcast` has exactly `lower_bound` rounds, so no schedule is shorter. A graph counts as a tree if that node can reach no cycle.
+- `gather` is `broadcast` in reverse, and loses no result. Each node that was sent the item reports once, after all those that report to it, and every result ends at a starting node.
 
-A canary counts as wanted in all of those. Compared with the plan in which it's an ordinary wanted node:
-- It never receives later.
+Of `plan`:
+- Every reachable node that lacks the item receives it exactly once, and no other node does.
+- `unreached` lists, in order, just the nodes that have no path from a starting node.
+- Given the rounds before it, each round has as many calls as it could.
+- Each round also favors the urgent nodes: it never leaves one waiting that it could have served in place of a less urgent one. A node's branch is all that lies beyond it, with each node joined to a nearest starting node by one shortest path. The more rounds its branch needs, the more urgent it is. The larger branch wins a tie, unless no node has a choice of whom to hear from.
+
+Of `plan_for`:
+- No barred node is in a call.
+- Every wanted node that can be reached, and lacks the item, receives it exactly once.
+- Any other node receives at most once, and only if it passes the item on. `relays` lists just those that do, in order, and none is a starting node.
+- `unreached` lists, in order, just the wanted nodes that are barred or have no path from a starting node.
+- A sender makes its calls in consecutive rounds, beginning as soon as it has the item.
+- `broadcast` has no more rounds than `plan` gives without the barred nodes.
+
+Of a canary, compared with the plan in which it's an ordinary wanted node:
+- It never receives later. That it receives any sooner is only tested.
 - Who calls whom is the same, and so are `relays`, `unreached` and `lower_bound`.
 - The plan has at most one round more.
 
-That its calls really are moved ahead is only tested.
-
 The claims are on `plan`, `plan_for` and `Graph.new`, and in proved.stet. The words that they use are defined in rules.stet, and urgency in forest.stet and branches.stet.
 
-**Where the proofs stop.** They suppose that memory doesn't run out, and say nothing of how long planning takes. They rely on the standard library's claims, including one that it only assumes: that a sort asks for the keys of its own items alone. With cycles or several starting nodes, those for everyone compare one round at a time, so the whole schedule may still be longer than the best.
+**Where the proofs stop.** With cycles or several starting nodes, a plan may be much longer than the best, and `lower_bound` much lower. The proofs suppose that memory doesn't run out, and say nothing of how long planning takes. They rely on the standard library's claims, which aren't all proved, such as that a sort asks for the keys of its own items alone.
 
 **Also checked on every call.** `plan` checks the rules on sending and receiving before it returns, and would panic if one were broken. It's proved that the check accepts just the schedules that keep them, and that it always passes.
 
 **Only tested.**
-- Which breadth-first forest is used, and that repeating a link or a starting node doesn't change the plan, on drawn graphs of up to 300 nodes. The same graphs are used to compare each round with a plain version, and smaller ones with a search of every schedule.
+- Which shortest paths are used to measure urgency, and that repeating a link or a starting node doesn't change the plan, on drawn graphs of up to 300 nodes. The same graphs are used to compare each round with a plain version, and smaller ones with a search of every schedule.
 - That the lower bound allows for a hub on a graph that isn't a tree, on one example.
 - That complete graphs, rings, grids and hypercubes get the fewest rounds, and that scattering the ties keeps a wheel's schedule short, on a few examples.
 - That planning is quick enough for a million nodes, on several shapes, and that its time doesn't grow with the square of the size on drawn networks of racks that share hubs. No limit on time is proved, so some other shape may be slower. The times above were measured by hand.
 - That spines and hubs share the work for chosen nodes, on a few networks, some also renumbered at random. That wanted nodes which are all linked use no relay, and that the bound for chosen nodes allows for a hub, on one example each.
 - That the order of the wanted and barred nodes, and repeats, change nothing, on drawn graphs of up to 300 nodes. Those plans are also played out against the rules, and the bounds of smaller ones are compared with a search of every schedule.
+- That barring nodes keeps the other links in their order. That order breaks ties in `plan`, so the comparison with `plan` above relies on it.
 - That a canary's calls move as far ahead as is allowed, and that the others keep their order, against a plain version on drawn graphs of up to 300 nodes. On drawn trees of 10 nodes with one start, a search of every schedule finds none that's as short and serves the canary sooner.
 - The wording of a `NoSuchNode`'s message.
