@@ -1,5 +1,50 @@
 # Reviews
 
+## 2027-01-09, at "Say more plainly what's proved, with the rules that both plans share given once"
+**Two bugs found.** This review looked where the one below didn't.
+
+### Bug 1: a program that calls `plan_for` can't be released
+**Input.** Run `stet new app tool`, and in that folder `stet add DIR local/spread`, where DIR is this folder. Delete the starter's src/main.tests, src/rules.stet and test/. Put README.md's example from "Sending to chosen nodes" in src/main.stet, and run `stet check --fix` and then `stet release`.
+
+**The right answer** is a release. SPEC.md asks for "a package that other programs import", and the canary ticket says that programs that name no canary "keep working unchanged". With the package as it was before that ticket (30aa587), the same steps do give a release.
+
+**What it did.** It built nothing, and ended with `release: FAILED: 4 claims aren't proved`. All four are the package's own:
+- proofs/forest.stet:74, in `path_stays_in_forest`
+- proofs/chosen.stet:180, in `unreached_are_listed`
+- proofs/chosen.stet:231, in `same_calls_deliver`
+- bounds.stet:14, at the step on proofs/bounds.stet:372, in `no_schedule_beats_bottleneck`
+
+It failed every time, also from an empty cache, with `--thorough`, and with the package's proofs/found/ copied in. The program's `stet prove` fails too. README.md's canary example fails in the same way, as did a caller of my own. The first example, which only calls `plan`, is released.
+
+The gate doesn't show this. In the package's own folder, `stet prove --thorough` and `stet release` pass. So do the program's `stet prove deps` and `stet build`, and the built program prints the right plan.
+
+### Bug 2: hubs that stand side by side can leave all the work to one
+**Input.** There are K hubs and P sites. Each site has a router for each hub, and one server behind its routers. For h in 0..K and s in 0..P, hub h is node 1 + h, its router at site s is node 1 + K + h·P + s, and that site's server is node 1 + K + K·P + s. The links are 0 to each hub, then each hub to its routers, then each router to its server, all by rising h and then s. Call `plan_for` with the start 0, the servers wanted, and nothing barred.
+
+A small case is K = 2 and P = 8, with 27 nodes. Node 0 is linked to 1 and 2, 1 to each of 3 to 10, and 2 to each of 11 to 18. For s in 0..8, the wanted node 19 + s is linked to 3 + s and 11 + s.
+
+**The right answer** has each hub serve about as many sites as the others. NOTES.md says "Relays that stand side by side share the work", as the ticket for chosen nodes asked. No nearness to the best is promised, but here a hub that's just as well placed gets little work or none.
+
+**What it did.**
+
+| K | P | Sites that each hub serves | Rounds | Best possible | Rounds in ten random renumberings |
+|-|-|-|-|-|-|
+| 2 | 8 | 8, 0 | 10 | 7 | 7 to 8 |
+| 2 | 34 | 34, 0 | 36 | 20 | 20 to 21 |
+| 4 | 500 | 475, 8, 9, 8 | 477 | 129 | 129 to 132 |
+| 4 | 1,000 | 898, 34, 34, 34 | 900 | 254 | 254 to 256 |
+
+The plans keep the rules on calls. I built a schedule for each "best possible" and played it out, and none is shorter, since each site needs a call from a hub.
+
+It isn't rare. With four hubs, 313 of the 981 sizes from P = 20 to 1,000 take at least twice the best, and 141 at least three times. At P = 500, starting from a server gives 477 rounds too, 16 servers at each site give 481 (138 renumbered), and numbering the routers site by site gives 194.
+
+### What else was tried, and held
+All of it went through separate programs that import the package.
+- Sharing, on 6,000 drawn networks of two to four tiers, against a search of my own for a better schedule. The worst two took 8 rounds for 5, and 15 for 10. Plain leaf-and-spine networks shared the work at every size from 8 to 399 leaves.
+- Cases 6 and 7 of the ticket for chosen nodes, each renumbered 20,000 times. They always took 12 and 51 rounds.
+- On 20,000 drawn graphs, half with a canary, three changes that mustn't alter a plan for chosen nodes: repeating or turning around links and repeating nodes, deleting the barred nodes' links by hand, and adding a cycle that's out of reach.
+- Speed on 37 shapes of up to 260,000 nodes or 1.6 million links, each with nine sets of starts, and on 3,000 drawn networks of 15,000 racks. None stalled, and the slowest of the shapes took 2 s.
+
 ## 2027-01-09, at "Show how to serve a canary early, and say what's proved of it"
 **No bug found.**
 
