@@ -1,0 +1,38 @@
+#!/bin/sh
+# Releases programs that use the package, as a user would. A release proves the package's claims
+# again, and can miss a proof that's found in the package's own folder, so `stet prove` isn't enough.
+set -eu
+
+package=$PWD
+work=$(mktemp -d)
+trap 'rm -rf "$work"' EXIT
+
+# The cache starts empty, so that no earlier run's proofs can help.
+export STET_CACHE="$work/cache"
+
+# Makes a new program of NAME.stet, releases it, and expects it to print NAME.txt.
+expect_release() (
+  echo "releasing $1"
+  stet new "$work/$1" tool
+  cd "$work/$1"
+  stet add "$package" local/spread
+  rm -r src/main.tests src/rules.stet test
+  cp "$work/$1.stet" src/main.stet
+  stet check --fix
+  stet release
+  out/main > printed.txt
+  diff "$work/$1.txt" printed.txt
+)
+
+# Each of README.md's examples is followed by what it prints.
+cd "$work"
+awk '
+  /^```stet/ { file = "example_" ++count ".stet"; next }
+  /^```text/ { file = "example_" count ".txt"; next }
+  /^```/ { file = "" }
+  file != "" { print > file }
+' "$package/README.md"
+
+for example in example_*.stet; do
+  expect_release "${example%.stet}"
+done
