@@ -36,3 +36,35 @@ awk '
 for example in example_*.stet; do
   expect_release "${example%.stet}"
 done
+
+# A release only proves the claims that the program relies on. The examples have fixed input, so
+# this one passes on whatever it's given, and makes claims of its own that rest on the package's.
+cat > any_caller.stet <<'END'
+import local/spread { Graph }
+
+fn unreached_by(node_count: Size, links: [(Int, Int)], starts: [Int]) -> List<Int> {
+  claim never panics
+  claim terminates
+  claim if succeeds { every node in result { 0 <= node < node_count } }
+
+  spread.plan(Graph.new(node_count, links), starts).unreached
+}
+
+fn relays_for(graph: Graph, starts: [Int], wanted: [Int], barred: [Int], canary: Int?) -> List<Int> {
+  claim never panics
+  claim terminates
+  claim if succeeds { every relay in result { not starts.has(relay) } }
+
+  spread.plan_for(graph, starts, wanted, barred, canary).relays
+}
+
+fn main() {
+  nodes = Env.args().filter_map(arg => arg.to_int())
+  links = nodes.map(node => (0, node))
+  unreached = unreached_by(2, links, nodes)
+  relays = relays_for(Graph.new(2, links), nodes, nodes, nodes, nodes.first())
+  Console.print("{unreached} {relays}")
+}
+END
+echo '[0, 1] []' > any_caller.txt
+expect_release any_caller
