@@ -278,7 +278,7 @@ pub fn plan_for(
   broadcast = if canary is some(node) {
     limit = most_rounds else plan(open, sources).broadcast.size
     moved = canaries.serve_early(routes, node, limit)
-    proof same_calls_deliver(open, sources, targets, routes.forest, routes.rounds, moved, relays)
+    proof same_calls_deliver(open, sources, targets, routes.rounds, moved, relays)
     moved
   } else {
     routes.rounds

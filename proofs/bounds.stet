@@ -328,6 +328,14 @@ proof fn serves_one_at_a_time(
   }
 }
 
+proof fn hanging_are_in_order(forest: Forest, branches: Branches, hangs: [Bool], node: Int) {
+  require branches.knows_needs(forest), forest.order.has(node), hangs.size == forest.depth.size
+
+  spec hanging = hanging_from(branches, hangs, node)
+  claim are_children(hanging, node, forest.parent) and is_longest_first(hanging, branches.need)
+  claim every child in hanging { hangs[child] }
+}
+
 pub proof fn no_schedule_beats_bottleneck(
   graph: Graph,
   starts: [Int],
@@ -377,6 +385,9 @@ pub proof fn no_schedule_beats_bottleneck(
     spec left = rounds - kept.depth[node]
     if hanging.first() is some(child) and takes_rounds(hanging, kept_branches.need, left) {
       prove kept.parent[child] == node and kept.depth[child] > 0 and timing.informs(node)
+
+      // Without this, the search is too long for a caller's release.
+      hanging_are_in_order(kept, kept_branches, hangs, node)
       takes_a_round_per_link(graph, starts, forest, timing, node)
       serves_one_at_a_time(graph, starts, kept, kept_branches, hangs, timing, node, hanging, left)
     }

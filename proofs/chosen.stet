@@ -177,6 +177,7 @@ proof fn unreached_are_listed(
       unreached.has(node) == (0 <= node < forest.depth.size and forest.depth[node] < 0)
     }
 
+  require every node in unreached { 0 <= node < is_wanted.size }
   claim rules.lists_the_unreached(graph, starts, wanted, unreached.filter(node => is_wanted[node]))
 
   prove every node, links in forest.depth {
@@ -219,14 +220,13 @@ proof fn same_calls_deliver(
   graph: Graph,
   starts: [Int],
   wanted: [Int],
-  forest: Forest,
   usual: [List<Call>],
   moved: [List<Call>],
   relays: [Int],
 ) {
   require delivers(graph, starts, wanted, usual, relays), rules.has_same_calls(moved, usual)
-  require every node, links in forest.depth { (links == 0) == starts.has(node) }
-  require canaries.keeps_time(forest, moved), rules.keeps_calling(moved)
+  require rules.sends_after_receiving(starts, moved), rules.has_one_call_at_a_time(moved)
+  require rules.never_repeats(starts, moved), rules.keeps_calling(moved)
   require every calls in moved { not calls.is_empty() }
   claim delivers(graph, starts, wanted, moved, relays)
 

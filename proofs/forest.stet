@@ -71,6 +71,9 @@ pub spec fn Forest.path_to(self, node: Int) -> List<Int> {
 
 proof fn path_stays_in_forest(graph: Graph, starts: [Int], forest: Forest, path: [Int]) {
   require forest.spans(graph, starts), rules.is_path(graph, starts, path)
+
+  // The prover infers this limit in the package's own folder, but not in a caller's release.
+  require every node in path { Int.min_value() <= node <= Int.max_value() }
   claim every node in path { 0 <= node < forest.depth.size and forest.depth[node] >= 0 }
 }
 
