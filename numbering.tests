@@ -1,0 +1,68 @@
+// Networks whose nodes are numbered in regular blocks and steps, as people number their machines.
+
+import ./spread { Graph }
+
+data Network { node_count: Size, links: List<(Int, Int)>, wanted: List<Int> }
+
+fn Network.planned_for_wanted(self, start: Int = 0) -> spread.ChosenPlan {
+  spread.plan_for(Graph.new(@node_count, @links), [start], @wanted)
+}
+
+fn Network.rounds_for_wanted(self, start: Int = 0) -> Int {
+  @planned_for_wanted(start).broadcast.size
+}
+
+type Layout = hub_by_hub | site_by_site
+
+// Node 0 is linked to the hubs, which are numbered from 1. Each site has a router for each hub, and
+// the wanted servers behind its routers.
+fn hubs_and_sites(hubs: Size, sites: Size, layout: Layout, site_servers: Size = 1) -> Network {
+  first_server = 1 + hubs + hubs * sites
+  var uplinks = List<(Int, Int)>(), downlinks = List<(Int, Int)>()
+  for hub in 0..hubs {
+    for site in 0..sites {
+      router = 1 + hubs + match layout {
+        :hub_by_hub => hub * sites + site
+        :site_by_site => site * hubs + hub
+      }
+
+      uplinks.push((1 + hub, router))
+      for i in 0..site_servers {
+        downlinks.push((router, first_server + site * site_servers + i))
+      }
+    }
+  }
+
+  Network {
+    node_count: first_server + sites * site_servers,
+    links: List.filled_by(hubs, hub => (0, 1 + hub)) + uplinks + downlinks,
+    wanted: List.filled_by(sites * site_servers, i => first_server + i),
+  }
+}
+
+test "two hubs share a few sites" {
+  planned = hubs_and_sites(2, 8, :hub_by_hub).planned_for_wanted()
+  expect planned.broadcast.size <= 9 and planned.relays.has(1) and planned.relays.has(2)
+  expect hubs_and_sites(2, 34, :hub_by_hub).rounds_for_wanted() <= 23
+}
+
+test "four hubs share 500 sites" {
+  expect hubs_and_sites(4, 500, each(Layout.all)).rounds_for_wanted() <= 140
+}
+
+test "four hubs share 500 sites when a server is the start" {
+  expect hubs_and_sites(4, 500, :hub_by_hub).rounds_for_wanted(start: 2005) <= 140
+}
+
+test "four hubs share 500 sites of 16 servers" {
+  expect hubs_and_sites(4, 500, :hub_by_hub, site_servers: 16).rounds_for_wanted() <= 150
+}
+
+test "hubs share any number of sites up to 1,000" {
+  set_time_limit(120s)
+  hubs = each(2, 3, 4, 8)
+  layout = each(Layout.all)
+  for sites in 8..=1000 {
+    expect hubs_and_sites(hubs, sites, layout).rounds_for_wanted() <= sites.ceil_div(hubs) + 15
+  }
+}
