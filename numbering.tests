@@ -1,5 +1,6 @@
 // Networks whose nodes are numbered in regular blocks and steps, as people number their machines.
 
+import random
 import ./spread { Graph }
 
 data Network { node_count: Size, links: List<(Int, Int)>, wanted: List<Int> }
@@ -10,6 +11,22 @@ fn Network.planned_for_wanted(self, start: Int = 0) -> spread.ChosenPlan {
 
 fn Network.rounds_for_wanted(self, start: Int = 0) -> Int {
   @planned_for_wanted(start).broadcast.size
+}
+
+// The same network with other numbers, in which 0 is still 0. They're either random, or go up in
+// steps of some size and wrap around. Up to half of them are left unused.
+fn Network.renumbered(self, edit rng: random.Rng) -> Network {
+  node_count = @node_count + rng.below(@node_count)
+  var step = 1 + rng.below(node_count)
+  while step.gcd(node_count) != 1 { step += 1 }
+  var number = List.filled_by(node_count, node => node * step % node_count)
+  if rng.below(4) == 0 { rng.shuffle(edit number[1..]) }
+
+  Network {
+    node_count,
+    links: @links.map(((a, b)) => (number[a], number[b])),
+    wanted: @wanted.map(node => number[node]),
+  }
 }
 
 type Layout = hub_by_hub | site_by_site
@@ -64,5 +81,22 @@ test "hubs share any number of sites up to 1,000" {
   layout = each(Layout.all)
   for sites in 8..=1000 {
     expect hubs_and_sites(hubs, sites, layout).rounds_for_wanted() <= sites.ceil_div(hubs) + 15
+  }
+}
+
+test "every hub does its share, whether the numbers go in steps or at random" (
+  layout: Layout,
+  seed: u64,
+) {
+  var rng = random.new(seed)
+  hubs = 2 + rng.below(7)
+  sites = 50 * hubs + rng.below(200)
+  network = hubs_and_sites(hubs, sites, layout).renumbered(edit rng)
+  rounds = network.planned_for_wanted().broadcast
+  expect rounds.size <= sites.ceil_div(hubs) + 15
+
+  // The first links are those from the start to the hubs.
+  for (_, hub) in network.links[..hubs] {
+    expect rounds.count(calls => calls.any(call => call.from == hub)) >= sites / hubs / 2
   }
 }
