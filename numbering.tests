@@ -13,6 +13,10 @@ fn Network.rounds_for_wanted(self, start: Int = 0) -> Int {
   @planned_for_wanted(start).broadcast.size
 }
 
+fn Network.rounds_for_everyone(self) -> Int {
+  spread.plan(Graph.new(@node_count, @links), [0]).broadcast.size
+}
+
 // The same network with other numbers, in which 0 is still 0. They're either random, or go up in
 // steps of some size and wrap around. Up to half of them are left unused.
 fn Network.renumbered(self, edit rng: random.Rng) -> Network {
@@ -57,6 +61,15 @@ fn hubs_and_sites(hubs: Size, sites: Size, layout: Layout, site_servers: Size = 
   }
 }
 
+// Node 0 is the hub, and all the nodes are wanted. The numbers go around the rim in steps, whose
+// size must have no factor in common with the number of nodes.
+fn wheel(rim_size: Size, step: Int) -> Network {
+  node_count = rim_size + 1
+  rim = List.filled_by(rim_size, i => (i + 1) * step % node_count)
+  rim_links = List.filled_by(rim_size, i => (rim[i], rim[(i + 1) % rim_size]))
+  Network { node_count, links: rim.map(node => (0, node)) + rim_links, wanted: [0] + rim }
+}
+
 test "two hubs share a few sites" {
   planned = hubs_and_sites(2, 8, :hub_by_hub).planned_for_wanted()
   expect planned.broadcast.size <= 9 and planned.relays.has(1) and planned.relays.has(2)
@@ -98,5 +111,23 @@ test "every hub does its share, whether the numbers go in steps or at random" (
   // The first links are those from the start to the hubs.
   for (_, hub) in network.links[..hubs] {
     expect rounds.count(calls => calls.any(call => call.from == hub)) >= sites / hubs / 2
+  }
+}
+
+test "hubs share any number of sites up to 1,000 in a plan for everyone" {
+  set_time_limit(120s)
+  hubs = each(2, 3, 4, 8)
+  layout = each(Layout.all)
+  for sites in 8..=1000 {
+    expect hubs_and_sites(hubs, sites, layout).rounds_for_everyone() <= sites.ceil_div(hubs) + 25
+  }
+}
+
+test "a wheel's plans are short, whatever steps its rim is numbered in" {
+  set_time_limit(120s)
+  for step in 1..=1000 {
+    if step.gcd(1001) != 1 { continue }
+    network = wheel(1000, step)
+    expect network.rounds_for_everyone() <= 65 and network.rounds_for_wanted() <= 65
   }
 }
