@@ -131,3 +131,18 @@ test "a wheel's plans are short, whatever steps its rim is numbered in" {
     expect network.rounds_for_everyone() <= 65 and network.rounds_for_wanted() <= 65
   }
 }
+
+test "numbers that go in steps do about as well as random ones, in a plan for everyone" (
+  layout: Layout,
+  seed: u64,
+) {
+  var rng = random.new(seed)
+  hubs = 2 + rng.below(7)
+  sites = 8 + rng.below(300)
+  network = hubs_and_sites(hubs, sites, layout).renumbered(edit rng)
+  expect network.rounds_for_everyone() <= sites.ceil_div(hubs) + 25
+
+  // With random numbers, a wheel takes about one and a half times the square root of its size.
+  rim_size = 100 + rng.below(900)
+  expect wheel(rim_size, 1).renumbered(edit rng).rounds_for_everyone() <= 2 * rim_size.isqrt() + 10
+}
