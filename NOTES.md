@@ -28,9 +28,10 @@ Of a plan for chosen nodes, with or without a canary, where the barred nodes and
 - A node that can't be reached is listed, and is no error. With no starting node, a plan has no rounds and every node that it's for is unreached.
 - No round is empty, and the same input always gives the same plan.
 - With cycles or several starting nodes, no nearness to the best is promised, for the schedule or for the lower bound.
-- In a plan for everyone, what lies beyond a node is measured once, on the breadth-first forest from the starting nodes: first by the rounds that its branch needs, and then by its size. A matching breaks ties by scattering the node numbers. Where no node has a choice of whom to hear from, only the rounds count, as size makes no difference there.
+- In a plan for everyone, what lies beyond a node is measured once, on the breadth-first forest from the starting nodes: first by the rounds that its branch needs, and then by its size. Where no node has a choice of whom to hear from, only the rounds count, as size makes no difference there.
+- In either kind of plan, a matching breaks ties as if the nodes had been numbered at random. So numbers in regular blocks or steps do about as well as random ones, though any one numbering may be unlucky.
 - A node that has several nearest neighbors joins the branch of the one that's found first, in the order that the starting nodes and the links were given.
-- In a plan for chosen nodes, a sender makes its calls in consecutive rounds, beginning as soon as it has the item. Relays that stand side by side share the work. The plan needn't have the fewest relays.
+- In a plan for chosen nodes, a sender makes its calls in consecutive rounds, beginning as soon as it has the item. Relays that stand side by side share the work, whether the network is numbered in order or at random. The plan needn't have the fewest relays.
 - A plan for chosen nodes lists its relays, and the wanted nodes that are barred or out of reach, once each and by rising number. A starting node is never a relay.
 - The order of the wanted and the barred nodes, and any repeats, change nothing. So if several of them aren't in the graph, the refusal names the lowest, counting the canary among them. An unknown starting node is named before any of them.
 - With no wanted node to serve there are no rounds, and the lower bound is 0.

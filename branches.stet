@@ -86,10 +86,18 @@ pub fn Branches.by_urgency(self, forest: Forest) -> List<Int> {
   forest.order.sorted_by(node => (-@need[node], -sizes[node], scattered(node)))
 }
 
-// Breaks ties so that nodes with nearby numbers, which are often linked, come far apart. Otherwise
+// Breaks ties as if the nodes had been numbered at random, but the same way every time. Otherwise
 // the hub of a wheel would work its way along the rim, calling nodes that were about to hear
-// anyway. The factor is 2^64 divided by the golden ratio.
-pub fn scattered(node: Int) -> u64 { u64(node) *% 0x9e37_79b9_7f4a_7c15 }
+// anyway, and hubs that stand side by side would all call the same sites in the same order.
+//
+// This is SplitMix64's mixer. A multiplication alone wouldn't do, since numbers that are evenly
+// spaced would still be so afterward.
+pub fn scattered(node: Int) -> u64 {
+  var bits = u64(node) *% 0x9e37_79b9_7f4a_7c15
+  bits = (bits ^ (bits >> 30)) *% 0xbf58_476d_1ce4_e5b9
+  bits = (bits ^ (bits >> 27)) *% 0x94d0_49bb_1331_11eb
+  bits ^ (bits >> 31)
+}
 
 pub spec fn Branches.is_most_urgent_first(self, forest: Forest, nodes: [Int]) -> Bool {
   every i in 0..nodes.size {

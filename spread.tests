@@ -556,7 +556,7 @@ test "a canary that isn't in the graph is refused, just as a wanted node is" {
 
 test "a canary behind a spine doesn't wait for the other hosts" {
   network = leaf_and_spine(36)
-  expect round_of(network.planned_for(all_hosts().wanted).broadcast, 1315) == 39
+  expect round_of(network.planned_for(all_hosts().wanted).broadcast, 1315) == 41
 
   planned = network.planned_for(all_hosts().wanted, canary: 1315)
   expect round_of(planned.broadcast, 1315) == 4 and planned.broadcast.size == 52
