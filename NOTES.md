@@ -1,7 +1,7 @@
 # Notes
 
 ## Open questions
-- May a canary cost a round where rule 8 or 9 forbids it? "Serve a canary early" moves the canary's calls to the front, and names neither rule, so both are kept, and where they'd break, the calls move only as far as they allow. With the links 0-1, 1-2 and 0-3, the start 0, all wanted and the canary 3, the ticket's order is 0>3, 0>1, 1>2. That's three rounds on a tree that needs two, so the plan stays 0>1, then 0>3 and 1>2. Waiving the two rules would put every canary first, and never cost more than one round.
+None.
 
 ## Rules that must always hold
 Of every plan:
@@ -22,16 +22,22 @@ Of a plan for chosen nodes, with or without a canary, where the barred nodes and
 9. It never has more rounds than the plan for everyone who isn't barred. In that graph every node keeps its number, and the other links keep their order.
 10. A canary never receives later than it would as an ordinary wanted node.
 11. Making a wanted node the canary changes only when calls are made, and never who calls whom.
+12. Relays that stand side by side, such as hubs, share the work, whether the network is numbered in order or at random.
+
+Of the package:
+
+13. A new program that uses it as README.md shows can be released, with no special option and no change to its copy. The package's own checks fail if it can't.
+14. An ordinary `stet prove` proves every claim, in a fresh copy with an empty cache.
 
 ## Other rules
 - A link or a starting node that's given twice counts once, and a link from a node to itself is ignored. None of these stops a graph from being a tree, and nor does a cycle that can't be reached. A graph's `neighbors` field does list a link as often as it was given.
 - A node that can't be reached is listed, and is no error. With no starting node, a plan has no rounds and every node that it's for is unreached.
 - No round is empty, and the same input always gives the same plan.
-- With cycles or several starting nodes, no nearness to the best is promised, for the schedule or for the lower bound.
+- With cycles or several starting nodes, no nearness to the best is promised, for the schedule or for the lower bound. So an extra node or link, such as a switch that reaches every host, may cost rounds.
 - In a plan for everyone, what lies beyond a node is measured once, on the breadth-first forest from the starting nodes: first by the rounds that its branch needs, and then by its size. Where no node has a choice of whom to hear from, only the rounds count, as size makes no difference there.
 - In either kind of plan, a matching breaks ties as if the nodes had been numbered at random. So numbers in regular blocks or steps do about as well as random ones, though any one numbering may be unlucky.
 - A node that has several nearest neighbors joins the branch of the one that's found first, in the order that the starting nodes and the links were given.
-- In a plan for chosen nodes, a sender makes its calls in consecutive rounds, beginning as soon as it has the item. Relays that stand side by side share the work, whether the network is numbered in order or at random. The plan needn't have the fewest relays.
+- In a plan for chosen nodes, a sender makes its calls in consecutive rounds, beginning as soon as it has the item. The plan needn't have the fewest relays.
 - A plan for chosen nodes lists its relays, and the wanted nodes that are barred or out of reach, once each and by rising number. A starting node is never a relay.
 - The order of the wanted and the barred nodes, and any repeats, change nothing. So if several of them aren't in the graph, the refusal names the lowest, counting the canary among them. An unknown starting node is named before any of them.
 - With no wanted node to serve there are no rounds, and the lower bound is 0.

@@ -74,7 +74,7 @@ Either list may be empty, and `barred` may be left out. Their order and any repe
 
 On a tree with one starting node, the plan has the fewest rounds. Elsewhere it's the best of three: along shortest paths, with relays that stand side by side sharing the work, and the plan for everyone with its needless calls left out. So it may not be the best possible, but never has more rounds than `plan` would without the barred nodes. It doesn't seek the fewest relays, and on a large grid it can use hundreds for each wanted node.
 
-A million nodes take under a second on a tree, about 2 seconds on a leaf-and-spine network, and 7 to 10 on a random graph with three million links, whether few or most are wanted.
+A million nodes take under a second on a tree, about 2 seconds on a leaf-and-spine network, and 7 to 15 on a random graph with three million links, depending on the machine, whether few or most are wanted.
 
 ## Serving a canary early
 Give `plan_for` a `canary` to have one node get the item early, such as the host that tries a release while the copying goes on.
@@ -105,10 +105,12 @@ The canary counts as wanted, whether or not it's in that list. Who calls whom is
 
 That can make the plan one round longer, but **the promises above come first**: a tree with one starting node still gets the fewest rounds, and no plan has more than `plan` would without the barred nodes. Where going first would break one of those, each call on the route moves only as far ahead as they allow, which may be not at all.
 
-With a canary, a million nodes take about a second on a tree, 3 on a leaf-and-spine network, and 10 to 15 on a random graph with three million links.
+A canary adds little to the time that a million nodes take.
 
 ## How good the schedule for everyone is
-On a tree with one starting node it's the best possible: each node serves the branch that needs longest first. With cycles or several starting nodes it may not be the best, which in general is NP-hard to find. Each round then has as many calls as it can, and favors the receivers that have most beyond them. Where many receivers tie, as on the rim of a wheel, the node numbers decide, and an unlucky numbering can take many times as many rounds.
+On a tree with one starting node it's the best possible: each node serves the branch that needs longest first. With cycles or several starting nodes it may not be the best, which in general is NP-hard to find. Each round then has as many calls as it can, and favors the receivers that have most beyond them.
+
+Where nodes tie, as on the rim of a wheel, both kinds of plan choose as if the nodes had been numbered at random, though the same input always gives the same plan. So numbering your machines in regular blocks or steps does about as well as numbering them at random. That's only tested, on the networks listed below. It isn't promised that no numbering is ever unlucky, or that a plan is near the best.
 
 The lower bound allows for doubling, for distance, and for trees that only one node can serve. It can be far below the best schedule, as when two hubs share all their neighbors.
 
@@ -154,10 +156,14 @@ The claims are on `plan`, `plan_for` and `Graph.new`, and in proved.stet. The wo
 **Only tested.**
 - Which shortest paths are used to measure urgency, and that repeating a link or a starting node doesn't change the plan, on drawn graphs of up to 300 nodes. The same graphs are used to compare each round with a plain version, and smaller ones with a search of every schedule.
 - That the lower bound allows for a hub on a graph that isn't a tree, on one example.
-- That complete graphs, rings, grids and hypercubes get the fewest rounds, and that scattering the ties keeps a wheel's schedule short, on a few examples.
+- That complete graphs, rings, grids and hypercubes get the fewest rounds, on one example each.
+- That orderly numbers do about as well as random ones, on two kinds of network. Both are also drawn in other sizes, with numbers that go in steps of any size or at random.
+  - K hubs share P sites, each of which has a router for each hub and a server behind them. K is 2, 3, 4 or 8, P is anything from 8 to 1,000, and the routers are numbered hub by hub or site by site. The rounds are at most P / K, rounded up, plus 15 with the servers wanted, or plus 25 for everyone.
+  - A wheel of 1,001 nodes takes at most 65 rounds in either kind of plan, whatever steps its rim is numbered in.
 - That planning is quick enough for a million nodes, on several shapes, and that its time doesn't grow with the square of the size on drawn networks of racks that share hubs. No limit on time is proved, so some other shape may be slower. The times above were measured by hand.
-- That spines and hubs share the work for chosen nodes, on a few networks, some also renumbered at random. That wanted nodes which are all linked use no relay, and that the bound for chosen nodes allows for a hub, on one example each.
+- That spines and hubs share the work for chosen nodes, on those hubs and a few other networks, some also renumbered at random. That wanted nodes which are all linked use no relay, and that the bound for chosen nodes allows for a hub, on one example each.
 - That the order of the wanted and barred nodes, and repeats, change nothing, on drawn graphs of up to 300 nodes. Those plans are also played out against the rules, and the bounds of smaller ones are compared with a search of every schedule.
 - That barring nodes keeps the other links in their order. That order breaks ties in `plan`, so the comparison with `plan` above relies on it.
 - That a canary's calls move as far ahead as is allowed, and that the others keep their order, against a plain version on drawn graphs of up to 300 nodes. On drawn trees of 10 nodes with one start, a search of every schedule finds none that's as short and serves the canary sooner.
+- That a program which uses the package can be released, on the three examples above and one that takes any input. A release proves the claims that it relies on again, which takes about half a minute the first time.
 - The wording of a `NoSuchNode`'s message.
