@@ -63,6 +63,8 @@ fn needed_links(is_wanted: [Bool], rounds: [List<Call>]) -> List<(Int, Int)> {
   var is_needed = copy is_wanted, links = List<(Int, Int)>()
   for round, calls in reverse rounds {
     invariant marks_the_needed(is_wanted, links, is_needed) and are_needed(is_wanted, rounds, links)
+
+    // No call that's needed has been missed in the later rounds.
     invariant has_the_needed(is_wanted, rounds, round, links)
 
     for at, call in calls {

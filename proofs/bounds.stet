@@ -359,6 +359,8 @@ pub proof fn no_schedule_beats_bottleneck(
   spec timing = timing_of(graph, starts, rival)
   spec hangs = branches.hangs
   timing_fits(graph, starts, rival)
+
+  // The rival serves each leaf, and so each node that hangs above one.
   prove timing.informs_the_leaves(kept)
   prove every node, links in kept.depth {
     if links > 0 {
@@ -376,6 +378,7 @@ pub proof fn no_schedule_beats_bottleneck(
     }
   }
 
+  // So wherever a branch hangs, the rival has to follow the forest.
   prove timing.follows(kept, hangs)
   prove every node in kept.order {
     hanging = hanging_from(kept_branches, hangs, node)
@@ -384,6 +387,7 @@ pub proof fn no_schedule_beats_bottleneck(
     spec hanging = hanging_from(kept_branches, hangs, node)
     spec left = rounds - kept.depth[node]
     if hanging.first() is some(child) and takes_rounds(hanging, kept_branches.need, left) {
+      // The child hears from this node, which must therefore have heard too.
       prove kept.parent[child] == node and kept.depth[child] > 0 and timing.informs(node)
 
       // Without this, the search is too long for a caller's release.

@@ -157,10 +157,6 @@ proof fn delivery_keeps_the_rules(
   claim rules.serves(graph, starts, wanted, best.rounds)
     and rules.wastes_no_copy(wanted, best.rounds)
   claim rules.lists_the_relays(wanted, best.rounds, relays)
-
-  prove every calls in best.rounds {
-    every call in calls { graph.has_node(call.to) and best.forest.depth[call.to] > 0 }
-  }
 }
 
 proof fn unreached_are_listed(
