@@ -15,6 +15,16 @@ test "a link to a node that isn't there is refused" {
 expect "{NoSuchNode { node: 3, node_count: 3 }}"
   == "there's no node 3 in a graph of 3 nodes, numbered from 0"
 
+test "a refusal counts a single node in the singular" {
+  refusal = NoSuchNode { node: 1, node_count: 1 }
+  expect Graph.new(1, [(0, 1)]) fails NoSuchNode { node: 1, node_count: 1 }
+  expect "{refusal}" == "there's no node 1 in a graph of 1 node, numbered from 0"
+}
+
+test "`neighbors` lists a link as often as it was given, and leaves out a loop" {
+  expect Graph.new(3, [(0, 1), (1, 0), (1, 1), (1, 2)]).neighbors == [[1, 1], [0, 0, 2], [1]]
+}
+
 test "barring nodes leaves the graph that the other links make" (
   picks: List<(u8, u8)>,
   barred_picks: List<u8>,

@@ -159,6 +159,10 @@ test "a start that isn't in the graph is refused" {
   expect plan(Graph.new(2, [(0, 1)]), [0, node]) fails NoSuchNode { node, node_count: 2 }
 }
 
+test "of several starts that aren't in the graph, the first is named" {
+  expect Case { ..ring_of_six(), starts: [0, 12, 10] }.planned() fails NoSuchNode { node: 12, .. }
+}
+
 test "with a cycle too, the neighbor with much beyond it is called first" {
   // A triangle, with a tail from node 2.
   planned = Case { node_count: 5, links: [(0, 1), (0, 2), (1, 2), (2, 3), (3, 4)] }.planned()
@@ -290,6 +294,29 @@ test "a wanted, barred or starting node that isn't in the graph is refused" {
 
 test "the order of the unknown nodes doesn't change the refusal" {
   expect path_and_fork().planned_for(each([9, 10], [10, 9])) fails NoSuchNode { node: 9, .. }
+}
+
+test "an unknown start is named before any other node, and otherwise the lowest is" {
+  ring = ring_of_six()
+  expect Case { ..ring, starts: [0, 12, 10] }.planned_for([7]) fails NoSuchNode { node: 12, .. }
+  expect ring.planned_for([9], barred: [7], canary: 8) fails NoSuchNode { node: 7, .. }
+}
+
+test "of two routes that are as short, the one whose link or start was given first is taken" {
+  square = Case { node_count: 4, links: [(0, 1), (0, 2), (1, 3), (2, 3)] }
+  expect written(square.planned_for([3]).broadcast) == ["0>1", "1>3"]
+  expect Case { ..square, links: [(0, 2), (0, 1), (1, 3), (2, 3)] }.planned_for([3]).relays == [2]
+
+  path = Case { node_count: 3, links: [(0, 1), (1, 2)] }
+  expect written(Case { ..path, starts: [0, 2] }.planned_for([1]).broadcast) == ["0>1"]
+  expect written(Case { ..path, starts: [2, 0] }.planned_for([1]).broadcast) == ["2>1"]
+}
+
+test "of two plans that take as many rounds, the one with fewer relays is taken" {
+  // The shortest paths take 3 rounds too, but by way of both 1 and 2.
+  case = Case { node_count: 5, links: [(0, 1), (0, 2), (1, 3), (2, 3), (2, 4)] }
+  planned = case.planned_for([3, 4])
+  expect planned.broadcast.size == 3 and planned.lower_bound == 2 and planned.relays == [2]
 }
 
 test "the item goes around a barred node" {
@@ -547,6 +574,11 @@ test "a canary that's a start, is barred or is out of reach moves no call" {
   expect written(cut_off.broadcast) == ["0>1", "1>2"] and cut_off.unreached == [4]
 }
 
+test "with no start, the canary is unreached along with the other wanted nodes" {
+  expect Case { ..ring_of_six(), starts: [] }.planned_for([2, 1], canary: 3)
+    == ChosenPlan { broadcast: [], gather: [], lower_bound: 0, relays: [], unreached: [1, 2, 3] }
+}
+
 test "a canary that isn't in the graph is refused, just as a wanted node is" {
   node = each(6, -1, Int.min_value(), Int.max_value())
   expect ring_of_six().planned_for([2], canary: node) fails NoSuchNode { node, node_count: 6 }
@@ -573,6 +605,18 @@ test "a canary costs no round on a tree with one start" {
   tree = Case { node_count: 7, links, starts: each([0], [0, 0], [6, 0]) }
   planned = tree.planned_for([2], barred: [6], canary: 3)
   expect written(planned.broadcast) == ["0>1", "0>3 1>2"] and planned.lower_bound == 2
+}
+
+test "on a tree with one start, a canary may wait many rounds to save the plan one" {
+  // With only one spine, the network is a tree.
+  network = leaf_and_spine(36)
+  early = network.planned_for(all_hosts().wanted, barred: [1, 2, 3], canary: 1315)
+  expect round_of(early.broadcast, 1315) == 4
+  expect early.broadcast.size == early.lower_bound == 73
+
+  held_back = network.planned_for(all_hosts().wanted, barred: [1, 2, 3, 1314], canary: 1315)
+  expect round_of(held_back.broadcast, 1315) == 34 and held_back.unreached == [1314]
+  expect held_back.broadcast.size == held_back.lower_bound == 72
 }
 
 test "a canary that can't go first still passes the calls that can wait" {
