@@ -2,18 +2,15 @@
 
 pub module
 
-part proofs/chosen
-
 import ./bounds
 import ./branches { Branches, favoring_fills_rounds, favors_by_urgency }
 import ./canaries
+import ./chosen
 import ./forest { Forest, reaches_the_reachable, reaches_the_served }
 import ./graph as graphs
 import ./matching
-import ./routes { Routes, serves_the_reachable }
 import ./rules
 import ./schedule
-import ./sharing
 import ./trees
 
 pub type Graph = graphs.Graph
@@ -181,11 +178,12 @@ pub fn plan_for(
   barred: [Int] = [],
   canary: Int? = none,
 ) -> ChosenPlan fails NoSuchNode {
-  // What's left of the graph and of the starts, as if the barred nodes weren't there.
-  spec rest = graph.without(barred)
-  spec senders = starts.filter(start => not barred.has(start))
-  spec all_wanted = rules.with_canary(wanted, canary)
-  spec given = starts + all_wanted + barred
+  // The claims' words for the code's `open`, `sources` and `targets`. Those are the graph and the
+  // starts without the barred nodes, and the wanted nodes with the canary.
+  spec spec_open = graph.without(barred)
+  spec spec_sources = starts.filter(start => not barred.has(start))
+  spec spec_targets = rules.with_canary(wanted, canary)
+  spec given = starts + spec_targets + barred
 
   claim never panics
   claim terminates
@@ -197,16 +195,16 @@ pub fn plan_for(
   }
 
   claim if succeeds {
-    rules.serves(rest, senders, all_wanted, result.broadcast)
-      and rules.never_repeats(senders, result.broadcast)
+    rules.serves(spec_open, spec_sources, spec_targets, result.broadcast)
+      and rules.never_repeats(spec_sources, result.broadcast)
   }
 
   // Nobody sees the item who mustn't, or is left with a copy that isn't wanted or listed.
   claim if succeeds {
     rules.follows_links(graph, result.broadcast)
       and rules.keeps_off(barred, result.broadcast)
-      and rules.wastes_no_copy(all_wanted, result.broadcast)
-      and rules.lists_the_relays(all_wanted, result.broadcast, result.relays)
+      and rules.wastes_no_copy(spec_targets, result.broadcast)
+      and rules.lists_the_relays(spec_targets, result.broadcast, result.relays)
   }
 
   // Deleting the relays' copies never loses one that was there before.
@@ -215,7 +213,7 @@ pub fn plan_for(
   }
 
   claim if succeeds {
-    rules.lists_the_unreached(rest, senders, all_wanted, result.unreached)
+    rules.lists_the_unreached(spec_open, spec_sources, spec_targets, result.unreached)
   }
 
   claim if succeeds {
@@ -226,29 +224,33 @@ pub fn plan_for(
   claim if succeeds { rules.is_reversal(result.broadcast, result.gather) }
   claim if succeeds {
     every rival: List<List<Call>> {
-      if rules.serves(rest, senders, all_wanted, rival) { rival.size >= result.lower_bound }
+      if rules.serves(spec_open, spec_sources, spec_targets, rival) {
+        rival.size >= result.lower_bound
+      }
     }
   }
 
   claim if succeeds {
     result.lower_bound >= 0
-      and rules.allows_for_distance_to(rest, senders, all_wanted, result.lower_bound)
-      and rules.allows_for_doubling_to(rest, senders, all_wanted, result.lower_bound)
+      and rules.allows_for_distance_to(spec_open, spec_sources, spec_targets, result.lower_bound)
+      and rules.allows_for_doubling_to(spec_open, spec_sources, spec_targets, result.lower_bound)
   }
 
   // With several starts, a canary may cost a round even if each has a tree of its own.
-  claim if succeeds and rules.is_tree(rest, senders) and (canary is none or rules.is_one(senders)) {
+  claim if succeeds
+      and rules.is_tree(spec_open, spec_sources)
+      and (canary is none or rules.is_one(spec_sources)) {
     result.broadcast.size == result.lower_bound
   }
 
   // That call returns unless memory runs out.
-  claim if succeeds and plan(rest, senders) returns everyone {
+  claim if succeeds and plan(spec_open, spec_sources) returns everyone {
     result.broadcast.size <= everyone.broadcast.size
   }
 
   // A canary only changes the times of the draft's calls. From this, proved.stet compares a plan
   // that has one with a plan in which it's an ordinary wanted node.
-  claim if succeeds and draft_for(rest, senders, all_wanted) returns draft {
+  claim if succeeds and chosen.draft_for(spec_open, spec_sources, spec_targets) returns draft {
     usual_rounds = draft.routes.rounds
     result.lower_bound == draft.lower_bound
       and result.relays == draft.relays
@@ -273,107 +275,26 @@ pub fn plan_for(
   is_barred = graph.flags_for(barred)
   open = graph.without(barred)
   sources = starts.filter(start => not is_barred[start])
-  prove sources == senders and targets == all_wanted
-  Draft { routes, lower_bound, relays, unreached, most_rounds } = draft_for(open, sources, targets)
+  prove sources == spec_sources and targets == spec_targets
+
+  draft = chosen.draft_for(open, sources, targets)
+  spec relays = draft.relays
   broadcast = if canary is some(node) {
-    limit = most_rounds else plan(open, sources).broadcast.size
-    moved = canaries.serve_early(routes, node, limit)
-    proof same_calls_deliver(open, sources, targets, routes.rounds, moved, relays)
+    moved = canaries.serve_early(draft.routes, node, draft.canary_limit(open, sources))
+    proof chosen.same_calls_deliver(open, sources, targets, draft.routes.rounds, moved, relays)
     moved
   } else {
-    routes.rounds
+    draft.routes.rounds
   }
 
   prove rules.keeps_off(barred, broadcast) and rules.follows_links(graph, broadcast)
   prove every relay in relays { not barred.has(relay) and not sources.has(relay) }
 
-  ChosenPlan { broadcast, gather: schedule.reversed(broadcast), lower_bound, relays, unreached }
-}
-
-// Who calls whom in a plan for chosen nodes, and all that follows from that.
-data Draft {
-  routes: Routes,
-  lower_bound: Int,
-  relays: List<Int>,
-  unreached: List<Int>,
-  // The most rounds that the plan may have. On a tree with one start that's the lower bound.
-  // Elsewhere it's those of the plan for everyone, or none if that hasn't been worked out.
-  most_rounds: Int?,
-}
-
-// `open` and `sources` are what's left of the graph and the starts without the barred nodes.
-fn draft_for(open: Graph, sources: [Int], wanted: [Int]) -> Draft {
-  proved require every node in sources + wanted { open.has_node(node) }
-  claim never panics
-  claim terminates
-  claim result.routes.forest.depth.size == open.node_count()
-    and every node, links in result.routes.forest.depth { (links == 0) == sources.has(node) }
-
-  claim delivers(open, sources, wanted, result.routes.rounds, result.relays)
-  claim rules.lists_the_unreached(open, sources, wanted, result.unreached)
-  claim every rival: List<List<Call>> {
-    if rules.serves(open, sources, wanted, rival) { rival.size >= result.lower_bound }
+  ChosenPlan {
+    broadcast,
+    gather: schedule.reversed(broadcast),
+    lower_bound: draft.lower_bound,
+    relays: draft.relays,
+    unreached: draft.unreached,
   }
-
-  claim result.lower_bound >= 0
-    and rules.allows_for_distance_to(open, sources, wanted, result.lower_bound)
-    and rules.allows_for_doubling_to(open, sources, wanted, result.lower_bound)
-
-  claim if rules.is_tree(open, sources) {
-    result.routes.rounds.size == result.lower_bound
-      and if rules.is_one(sources) { result.most_rounds == result.lower_bound }
-  }
-
-  claim if result.most_rounds is some(most) { result.routes.rounds.size <= most }
-  claim if plan(open, sources) returns everyone {
-    (result.most_rounds else result.routes.rounds.size) <= everyone.broadcast.size
-  }
-
-  is_wanted = open.flags_for(wanted)
-
-  // The shortest paths to the wanted nodes. On a tree, there are no others.
-  forest = Forest.grow(open, sources)
-  branches = Branches.measure(open, forest)
-  shortest = trees.serve_longest_first(forest, branches)
-  var best = Routes.along(open, sources, is_wanted, shortest)
-
-  goal = forest.order.count(node => forest.is_start(node) or is_wanted[node])
-  by_doubling = bounds.by_doubling(forest, goal)
-  by_bottleneck = bounds.by_bottleneck(best.forest, best.branches, branches.hangs)
-  lower_bound = max(by_doubling, by_bottleneck)
-
-  prove flags(wanted, is_wanted)
-  proof keeps_the_shortest_paths(open, sources, is_wanted, forest, shortest, best)
-  proof bound_is_of_use(
-    open, sources, wanted, is_wanted, forest, branches, best, by_doubling, lower_bound,
-  )
-  proof nothing_beats_the_bound(
-    open, sources, wanted, is_wanted, forest, branches, best, by_doubling, by_bottleneck,
-  )
-
-  is_one_tree = sources.all(start => start == sources[0]) and trees.are_all_trees(forest, branches)
-  var most_rounds: Int? = if is_one_tree { lower_bound } else { none }
-
-  if best.rounds.size > lower_bound {
-    shared = sharing.share_the_work(open, sources, forest, is_wanted)
-    best = best.or_better(Routes.along(open, sources, is_wanted, shared))
-  }
-
-  // Trying the plan for everyone too ensures that choosing nodes never costs a round.
-  if best.rounds.size > lower_bound {
-    everyone = plan(open, sources) catch _ { panic("a start isn't in the graph") }
-    most_rounds = everyone.broadcast.size
-    best = best.or_better(Routes.along(open, sources, is_wanted, everyone.broadcast))
-  }
-
-  relays = best.relays(is_wanted)
-  unreached = forest.unreached().filter(node => is_wanted[node])
-  proof delivery_keeps_the_rules(open, sources, wanted, is_wanted, best, relays)
-  proof unreached_are_listed(open, sources, wanted, is_wanted, forest, forest.unreached())
-  proof everyone_includes_the_wanted(open, sources, wanted)
-  prove if rules.is_tree(open, sources) and rules.is_one(sources) { is_one_tree } by {
-    trees.tree_is_recognized(open, sources, forest, branches)
-  }
-
-  Draft { routes: best, lower_bound, relays, unreached, most_rounds }
 }

@@ -1,11 +1,17 @@
 // Why a plan for chosen nodes keeps the rules as rules.stet words them. Here `graph` and `starts`
 // are what's left without the barred nodes.
 
-part of spread
+part of chosen
 
 spec fn flags(wanted: [Int], is_wanted: [Bool]) -> Bool {
   (every node in wanted { 0 <= node < is_wanted.size })
     and every node, flag in is_wanted { flag == wanted.has(node) }
+}
+
+spec fn ends_at_the_wanted(forest: Forest, is_wanted: [Bool]) -> Bool {
+  is_wanted.size == forest.depth.size and every node, links in forest.depth {
+    if links > 0 and forest.children[node].is_empty() { is_wanted[node] }
+  }
 }
 
 proof fn keeps_the_shortest_paths(
@@ -80,11 +86,7 @@ proof fn nothing_beats_the_bound(
 
   require forest.spans(graph, starts), branches.measures(graph, forest)
   require flags(wanted, is_wanted), is_wanted.size == forest.depth.size
-  require kept.forest.is_cut_from(forest),
-    every node, links in kept.forest.depth {
-      if links > 0 and kept.forest.children[node].is_empty() { is_wanted[node] }
-    }
-
+  require kept.forest.is_cut_from(forest), ends_at_the_wanted(kept.forest, is_wanted)
   require bounds.is_doubling_bound(forest, goal, by_doubling)
   require bounds.is_bottleneck_bound(kept.forest, kept.branches, branches.hangs, by_bottleneck)
 
@@ -123,8 +125,7 @@ proof fn bound_is_of_use(
 
   claim rules.allows_for_distance_to(graph, starts, wanted, rounds)
   claim rules.allows_for_doubling_to(graph, starts, wanted, rounds)
-  claim if rules.is_tree(graph, starts) { kept.rounds.size <= rounds } by {
-    trees.tree_is_recognized(graph, starts, forest, branches)
+  claim if branches.all_hang(forest) { kept.rounds.size <= rounds } by {
     prove every node in kept.forest.order { forest.order.has(node) }
     bounds.is_exact_on_trees(kept.forest, kept.branches, branches.hangs, rounds)
   }
@@ -197,22 +198,7 @@ proof fn everyone_includes_the_wanted(graph: Graph, starts: [Int], wanted: [Int]
   }
 }
 
-spec fn delivers(
-  graph: Graph,
-  starts: [Int],
-  wanted: [Int],
-  rounds: [List<Call>],
-  relays: [Int],
-) -> Bool {
-  rules.serves(graph, starts, wanted, rounds)
-    and rules.never_repeats(starts, rounds)
-    and rules.wastes_no_copy(wanted, rounds)
-    and rules.lists_the_relays(wanted, rounds, relays)
-    and rules.keeps_calling(rounds)
-    and every calls in rounds { not calls.is_empty() }
-}
-
-proof fn same_calls_deliver(
+pub proof fn same_calls_deliver(
   graph: Graph,
   starts: [Int],
   wanted: [Int],
