@@ -7,6 +7,12 @@ import ./model
 // What lies beyond a node: the rounds that its branch needs, and the nodes that it holds.
 pub type Urgency = (Int, Int)
 
+// The links of a tree with one node more than there are picks. Each pick chooses the next node's
+// parent from among the nodes before it.
+pub fn tree_of(picks: [u16]) -> List<(Int, Int)> {
+  List.filled_by(picks.size, i => (i + 1, Int(picks[i]) % (i + 1)))
+}
+
 pub fn neighbors_of(node_count: Size, links: [(Int, Int)]) -> List<List<Int>> {
   var neighbors = List.filled(node_count, List<Int>())
   for (a, b) in links {
@@ -125,8 +131,8 @@ test "the best receivers are those that a search of every round finds" (seed: u6
   expect outcomes.max() == model.set_of(informed + best)
 }
 
-test "a branch needs the rounds that a search of every schedule finds" (picks: [u8; 8]) {
-  links = List.filled_by(picks.size, i => (i + 1, Int(picks[i]) % (i + 1)))
+test "a branch needs the rounds that a search of every schedule finds" (picks: [u16; 8]) {
+  links = tree_of(picks)
   children = children_of(neighbors_of(9, links), [0])
   expect urgency_of(children, 0) == (model.fewest_rounds(links, [0]), 9)
 }

@@ -1,6 +1,4 @@
-fn rounds_of(pairs: [List<(Int, Int)>]) -> List<List<Call>> {
-  pairs.map(calls => calls.map(((from, to)) => Call { from, to }))
-}
+import ./notation { rounds_of }
 
 // Node 0 calls a leaf, 1, and then 2, which has a leaf, and last 4, which leads a path to 6.
 fn routes_to(wanted: [Int]) -> Routes {

@@ -1,7 +1,9 @@
+import ./notation { rounds_of }
+
 // The nodes 0, 1 and 2 form a triangle, 3 hangs from 2, and 4 stands alone.
 fn accepts(starts: [Int], rounds: [List<(Int, Int)>]) -> Bool {
   graph = Graph.new(5, [(0, 1), (1, 2), (2, 0), (2, 3)])
-  is_broadcast(graph, starts, rounds.map(calls => calls.map(((from, to)) => Call { from, to })))
+  is_broadcast(graph, starts, rounds_of(rounds))
 }
 
 test "a schedule that keeps the rules is accepted" {

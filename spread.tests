@@ -1,5 +1,6 @@
 import random
 import ./model
+import ./notation { pairs_of }
 import ./plain
 
 // A graph and its starting nodes, as a user would give them.
@@ -212,7 +213,7 @@ test "a wheel's hub spreads its calls around the rim" {
 }
 
 test "on a tree with one start, the schedule meets the lower bound" (picks: List<u16>, start: u16) {
-  links = List.filled_by(picks.size, i => (i + 1, Int(picks[i]) % (i + 1)))
+  links = plain.tree_of(picks)
   node_count = picks.size + 1
   planned = Case { node_count, links, starts: [Int(start) % node_count] }.planned()
   expect planned.broadcast.size == planned.lower_bound
@@ -257,13 +258,6 @@ fn Case.planned_for(self, wanted: [Int], barred: [Int] = [], canary: Int? = none
   plan_for(Graph.new(@node_count, @links), @starts, wanted, barred, canary)
 }
 
-// The rounds as the ticket writes them, with each round's calls in the order of their senders.
-fn written(rounds: [List<Call>]) -> List<Text> {
-  rounds.map(calls => {
-    calls.sorted_by(call => call.from).map(call => "{call.from}>{call.to}").join(" ")
-  })
-}
-
 fn path_and_fork() -> Case {
   Case { node_count: 9, links: [(0, 1), (1, 2), (2, 3), (3, 4), (4, 5), (0, 6), (6, 7), (6, 8)] }
 }
@@ -272,7 +266,7 @@ fn ring_of_six() -> Case { shape(6, (a, b) => b - a == 1 or b - a == 5) }
 
 test "a branch is measured by its wanted nodes alone" {
   planned = path_and_fork().planned_for([1, 7, 8])
-  expect written(planned.broadcast) == ["0>6", "0>1 6>7", "6>8"]
+  expect pairs_of(planned.broadcast) == [[(0, 6)], [(0, 1), (6, 7)], [(6, 8)]]
   expect planned.lower_bound == 3 and planned.relays == [6] and planned.unreached.is_empty()
 }
 
@@ -304,12 +298,12 @@ test "an unknown start is named before any other node, and otherwise the lowest 
 
 test "of two routes that are as short, the one whose link or start was given first is taken" {
   square = Case { node_count: 4, links: [(0, 1), (0, 2), (1, 3), (2, 3)] }
-  expect written(square.planned_for([3]).broadcast) == ["0>1", "1>3"]
+  expect pairs_of(square.planned_for([3]).broadcast) == [[(0, 1)], [(1, 3)]]
   expect Case { ..square, links: [(0, 2), (0, 1), (1, 3), (2, 3)] }.planned_for([3]).relays == [2]
 
   path = Case { node_count: 3, links: [(0, 1), (1, 2)] }
-  expect written(Case { ..path, starts: [0, 2] }.planned_for([1]).broadcast) == ["0>1"]
-  expect written(Case { ..path, starts: [2, 0] }.planned_for([1]).broadcast) == ["2>1"]
+  expect pairs_of(Case { ..path, starts: [0, 2] }.planned_for([1]).broadcast) == [[(0, 1)]]
+  expect pairs_of(Case { ..path, starts: [2, 0] }.planned_for([1]).broadcast) == [[(2, 1)]]
 }
 
 test "of two plans that take as many rounds, the one with fewer relays is taken" {
@@ -321,24 +315,24 @@ test "of two plans that take as many rounds, the one with fewer relays is taken"
 
 test "the item goes around a barred node" {
   direct = ring_of_six().planned_for([2])
-  expect written(direct.broadcast) == ["0>1", "1>2"] and direct.relays == [1]
+  expect pairs_of(direct.broadcast) == [[(0, 1)], [(1, 2)]] and direct.relays == [1]
 
   detour = ring_of_six().planned_for([2], barred: [1])
-  expect written(detour.broadcast) == ["0>5", "5>4", "4>3", "3>2"]
-  expect written(detour.gather) == ["2>3", "3>4", "4>5", "5>0"]
+  expect pairs_of(detour.broadcast) == [[(0, 5)], [(5, 4)], [(4, 3)], [(3, 2)]]
+  expect pairs_of(detour.gather) == [[(2, 3)], [(3, 4)], [(4, 5)], [(5, 0)]]
   expect detour.lower_bound == 4 and detour.relays == [3, 4, 5]
 }
 
 test "wanted nodes that are barred or cut off are listed once each" {
   planned = ring_of_six().planned_for([5, 2, 1, 2, 0], barred: [1, 4])
-  expect written(planned.broadcast) == ["0>5"] and planned.lower_bound == 1
+  expect pairs_of(planned.broadcast) == [[(0, 5)]] and planned.lower_bound == 1
   expect planned.relays.is_empty() and planned.unreached == [1, 2]
 }
 
 test "a barred start sends nothing, and is unreached if it's wanted" {
   path = Case { node_count: 4, links: [(0, 1), (1, 2), (2, 3)], starts: [0, 3] }
   planned = path.planned_for([0, 1], barred: [0])
-  expect written(planned.broadcast) == ["3>2", "2>1"] and planned.lower_bound == 2
+  expect pairs_of(planned.broadcast) == [[(3, 2)], [(2, 1)]] and planned.lower_bound == 2
   expect planned.relays == [2] and planned.unreached == [0]
 }
 
@@ -444,11 +438,11 @@ test "a plan for chosen nodes keeps the rules on graphs of up to 300 nodes" (see
 }
 
 test "on a tree with one start, the wanted nodes are served in the fewest rounds" (
-  picks: [u8; 9],
+  picks: [u16; 9],
   seed: u64,
 ) {
   // Node 10 is linked to all the others, so it's only a tree once that's barred.
-  links = List.filled_by(picks.size, i => (i + 1, Int(picks[i]) % (i + 1)))
+  links = plain.tree_of(picks)
   spokes = List.filled_by(10, node => (node, 10))
   case = Case { node_count: 11, links: spokes + links, starts: [10, Int(seed % 10)] }
   var choice = drawn_choice(case, seed)
@@ -545,33 +539,35 @@ fn round_of(rounds: [List<Call>], node: Int) -> Int? {
 test "each sender on the way to the canary makes that call first" {
   tree = Case { node_count: 7, links: [(0, 1), (0, 2), (1, 3), (1, 4), (2, 5), (2, 6)] }
   planned = tree.planned_for([3, 4, 5, 6], canary: 6)
-  expect written(planned.broadcast) == ["0>2", "0>1 2>6", "1>3 2>5", "1>4"]
-  expect written(planned.gather) == ["4>1", "3>1 5>2", "1>0 6>2", "2>0"]
+  expect pairs_of(planned.broadcast) == [[(0, 2)], [(0, 1), (2, 6)], [(1, 3), (2, 5)], [(1, 4)]]
+  expect pairs_of(planned.gather) == [[(4, 1)], [(3, 1), (5, 2)], [(1, 0), (6, 2)], [(2, 0)]]
   expect planned.lower_bound == 4 and planned.relays == [1, 2]
 }
 
 test "the calls that the canary passes keep their order" {
   tree = Case { node_count: 7, links: [(0, 1), (1, 2), (2, 3), (0, 4), (0, 5), (0, 6)] }
   planned = tree.planned_for(List.filled_by(7, node => node), canary: 6)
-  expect written(planned.broadcast) == ["0>6", "0>1", "0>4 1>2", "0>5 2>3"]
+  expect pairs_of(planned.broadcast) == [[(0, 6)], [(0, 1)], [(0, 4), (1, 2)], [(0, 5), (2, 3)]]
 }
 
 test "a canary counts as wanted, and is never a relay" {
   apart = ring_of_six().planned_for([2], canary: 4)
-  expect written(apart.broadcast) == ["0>5", "0>1 5>4", "1>2"] and apart.relays == [1, 5]
+  expect pairs_of(apart.broadcast) == [[(0, 5)], [(0, 1), (5, 4)], [(1, 2)]]
+    and apart.relays == [1, 5]
 
   on_the_way = ring_of_six().planned_for([2], canary: 1)
-  expect written(on_the_way.broadcast) == ["0>1", "1>2"] and on_the_way.relays.is_empty()
+  expect pairs_of(on_the_way.broadcast) == [[(0, 1)], [(1, 2)]] and on_the_way.relays.is_empty()
 }
 
 test "a canary that's a start, is barred or is out of reach moves no call" {
-  expect written(ring_of_six().planned_for([2], canary: 0).broadcast) == ["0>1", "1>2"]
+  expect pairs_of(ring_of_six().planned_for([2], canary: 0).broadcast) == [[(0, 1)], [(1, 2)]]
 
   barred = ring_of_six().planned_for([2], barred: [1], canary: 1)
-  expect written(barred.broadcast) == ["0>5", "5>4", "4>3", "3>2"] and barred.unreached == [1]
+  expect pairs_of(barred.broadcast) == [[(0, 5)], [(5, 4)], [(4, 3)], [(3, 2)]]
+    and barred.unreached == [1]
 
   cut_off = ring_of_six().planned_for([2], barred: [3, 5], canary: 4)
-  expect written(cut_off.broadcast) == ["0>1", "1>2"] and cut_off.unreached == [4]
+  expect pairs_of(cut_off.broadcast) == [[(0, 1)], [(1, 2)]] and cut_off.unreached == [4]
 }
 
 test "with no start, the canary is unreached along with the other wanted nodes" {
@@ -596,7 +592,7 @@ test "a canary behind a spine doesn't wait for the other hosts" {
 
 test "a canary on the start's leaf goes ahead of the spines" {
   planned = leaf_and_spine(36).planned_for(last_hosts().wanted, canary: 75)
-  expect written(planned.broadcast[..2]) == ["36>4", "4>75"] and planned.broadcast.size == 13
+  expect pairs_of(planned.broadcast[..2]) == [[(36, 4)], [(4, 75)]] and planned.broadcast.size == 13
 }
 
 test "a canary costs no round on a tree with one start" {
@@ -604,7 +600,7 @@ test "a canary costs no round on a tree with one start" {
   links = [(0, 1), (1, 2), (0, 3), (2, 4), (4, 5), (2, 6), (3, 6)]
   tree = Case { node_count: 7, links, starts: each([0], [0, 0], [6, 0]) }
   planned = tree.planned_for([2], barred: [6], canary: 3)
-  expect written(planned.broadcast) == ["0>1", "0>3 1>2"] and planned.lower_bound == 2
+  expect pairs_of(planned.broadcast) == [[(0, 1)], [(0, 3), (1, 2)]] and planned.lower_bound == 2
 }
 
 test "on a tree with one start, a canary may wait many rounds to save the plan one" {
@@ -623,22 +619,20 @@ test "a canary that can't go first still passes the calls that can wait" {
   // Node 0 has a path from 1 to 4, and the leaves 5, 6 and 7.
   tree = Case { node_count: 8, links: [(0, 1), (1, 2), (2, 3), (3, 4), (0, 5), (0, 6), (0, 7)] }
   planned = tree.planned_for(List.filled_by(8, node => node), canary: 7)
-  expect written(planned.broadcast) == ["0>1", "0>7 1>2", "0>5 2>3", "0>6 3>4"]
+  expect pairs_of(planned.broadcast)
+    == [[(0, 1)], [(0, 7), (1, 2)], [(0, 5), (2, 3)], [(0, 6), (3, 4)]]
 }
 
 test "a canary never makes a plan longer than the one for everyone" {
   square = Case { node_count: 4, links: [(0, 1), (1, 2), (2, 3), (3, 0)] }
-  expect written(square.planned_for([1, 2, 3], canary: 3).broadcast) == ["0>1", "0>3 1>2"]
+  expect pairs_of(square.planned_for([1, 2, 3], canary: 3).broadcast)
+    == [[(0, 1)], [(0, 3), (1, 2)]]
 }
 
 test "a canary may cost a round when two starts each have a tree" {
   links = [(0, 1), (1, 2), (0, 3), (4, 5), (5, 6), (6, 7)]
   planned = Case { node_count: 8, links, starts: [0, 4] }.planned_for([2], canary: 3)
-  expect written(planned.broadcast) == ["0>3", "0>1", "1>2"] and planned.lower_bound == 2
-}
-
-fn pairs_of(rounds: [List<Call>]) -> List<List<(Int, Int)>> {
-  rounds.map(calls => calls.map(call => (call.from, call.to)).sorted())
+  expect pairs_of(planned.broadcast) == [[(0, 3)], [(0, 1)], [(1, 2)]] and planned.lower_bound == 2
 }
 
 // What rules 8 and 9 allow.
@@ -695,10 +689,10 @@ test "a canary's calls are moved as in a plain version, on graphs of up to 300 n
 }
 
 test "on a tree with one start, no schedule that's as short serves the canary sooner" (
-  picks: [u8; 9],
+  picks: [u16; 9],
   seed: u64,
 ) {
-  links = List.filled_by(picks.size, i => (i + 1, Int(picks[i]) % (i + 1)))
+  links = plain.tree_of(picks)
   case = Case { node_count: 10, links }
   wanted = drawn_choice(case, seed).wanted
   canary = 1 + Int(seed % 9)

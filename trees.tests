@@ -1,4 +1,5 @@
 import ./model
+import ./plain
 import ./schedule { is_broadcast }
 
 fn expect_fewest_rounds(links: [(Int, Int)], start: Int) {
@@ -18,9 +19,8 @@ test "every tree of up to 7 nodes gets the fewest rounds" {
   expect_fewest_rounds(links, 0)
 }
 
-test "a larger tree gets the fewest rounds from any start" (picks: [u8; 10], start: u8) {
-  links = List.filled_by(picks.size, i => (i + 1, Int(picks[i]) % (i + 1)))
-  expect_fewest_rounds(links, Int(start) % (picks.size + 1))
+test "a larger tree gets the fewest rounds from any start" (picks: [u16; 10], start: u8) {
+  expect_fewest_rounds(plain.tree_of(picks), Int(start) % (picks.size + 1))
 }
 
 test "children are called in the turns that are given, even if that takes longer" {
