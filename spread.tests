@@ -1,43 +1,9 @@
-import random
+import ./cases {
+  Case, all_hosts, larger_case, last_hosts, leaf_and_spine, ring_of_six, shape, small_case,
+}
 import ./model
 import ./notation { pairs_of }
 import ./plain
-
-// A graph and its starting nodes, as a user would give them.
-data Case { node_count: Size, links: List<(Int, Int)>, starts: List<Int> = [0] }
-
-fn Case.planned(self) -> Plan { plan(Graph.new(@node_count, @links), @starts) }
-
-// It may have loops, repeated links, repeated starts, no start or several parts.
-fn small_case(seed: u64) -> Case {
-  var rng = random.new(seed)
-  node_count = 1 + rng.below(9)
-  links =
-    List.filled_by(rng.below(2 * node_count), _ => (rng.below(node_count), rng.below(node_count)))
-  Case { node_count, links, starts: List.filled_by(rng.below(4), _ => rng.below(node_count)) }
-}
-
-// Up to 300 nodes, in one of several styles, with anything from one start to half the nodes.
-fn larger_case(seed: u64) -> Case {
-  var rng = random.new(seed)
-  node_count = 15 + rng.below(286)
-  hub_count = 1 + rng.below(8)
-  style = rng.below(4)
-  links = List.filled_by(node_count * (2 + rng.below(7)) / 2, i => {
-    node = i % node_count
-    other = match style {
-      0 => rng.below(node_count)  // A mesh.
-      1 => (node + 1 + rng.below(4)) % node_count  // A long, thin ring.
-      2 => rng.below(if i % 3 == 0 { node_count } else { hub_count })  // A few hubs.
-      else => if i < node_count + hub_count { rng.below(node + 1) } else { node }  // Nearly a tree.
-    }
-
-    (node, other)
-  })
-
-  start_count = 1 + rng.below([1, 8, node_count / 2][rng.below(3)])
-  Case { node_count, links, starts: List.filled_by(start_count, _ => rng.below(node_count)) }
-}
 
 fn Case.neighbors(self) -> List<List<Int>> { plain.neighbors_of(@node_count, @links) }
 
@@ -180,36 +146,24 @@ test "with several starts, the neighbors with much beyond them are called first"
   expect planned.broadcast.size == 3
 }
 
-// The graph whose nodes are linked when `is_link` says so. The lower number comes first.
-fn shape(node_count: Size, is_link: fn(Int, Int) -> Bool) -> Case {
-  var links = List<(Int, Int)>()
-  for b in 0..node_count {
-    for a in 0..b {
-      if is_link(a, b) { links.push((a, b)) }
-    }
-  }
-
-  Case { node_count, links }
-}
-
 test "familiar networks get the fewest rounds that are known for them" {
   complete = shape(100, (_, _) => true)
   ring = shape(31, (a, b) => b - a == 1 or b - a == 30)
   grid = shape(7 * 9, (a, b) => b - a == 7 or (b - a == 1 and b % 7 != 0))
   hypercube = shape(128, (a, b) => u64(a ^ b).count_ones() == 1)
   racks = shape(64, (a, b) => a / 8 == b / 8 or (a % 8 == 0 and b % 8 == 0))
-  expect complete.planned().broadcast.size == 7
-  expect ring.planned().broadcast.size == 16
-  expect grid.planned().broadcast.size == 6 + 8
-  expect hypercube.planned().broadcast.size == 7
-  expect racks.planned().broadcast.size == 6
+  expect complete.rounds_for_everyone() == 7
+  expect ring.rounds_for_everyone() == 16
+  expect grid.rounds_for_everyone() == 6 + 8
+  expect hypercube.rounds_for_everyone() == 7
+  expect racks.rounds_for_everyone() == 6
 }
 
 test "a wheel's hub spreads its calls around the rim" {
   // In r rounds the item can reach at most r * r - r + 1 nodes of the rim, so 400 need 21.
   // Calling them in order takes about half as many rounds as there are nodes.
   wheel = shape(401, (a, b) => a == 0 or b - a == 1 or b - a == 399)
-  expect wheel.planned().broadcast.size <= 30
+  expect wheel.rounds_for_everyone() <= 30
 }
 
 test "on a tree with one start, the schedule meets the lower bound" (picks: List<u16>, start: u16) {
@@ -254,15 +208,9 @@ test "gathering runs the broadcast backward" {
 
 // Chosen nodes
 
-fn Case.planned_for(self, wanted: [Int], barred: [Int] = [], canary: Int? = none) -> ChosenPlan {
-  plan_for(Graph.new(@node_count, @links), @starts, wanted, barred, canary)
-}
-
 fn path_and_fork() -> Case {
   Case { node_count: 9, links: [(0, 1), (1, 2), (2, 3), (3, 4), (4, 5), (0, 6), (6, 7), (6, 8)] }
 }
-
-fn ring_of_six() -> Case { shape(6, (a, b) => b - a == 1 or b - a == 5) }
 
 test "a branch is measured by its wanted nodes alone" {
   planned = path_and_fork().planned_for([1, 7, 8])
@@ -275,7 +223,7 @@ test "with nobody to serve there are no rounds" {
   expect path_and_fork().planned_for([]) == nothing
   expect ring_of_six().planned_for([0]) == nothing
   expect Case { node_count: 0, links: [], starts: [] }.planned_for([]) == nothing
-  expect ring_of_six().planned_for([3], [0]) == ChosenPlan { ..nothing, unreached: [3] }
+  expect ring_of_six().planned_for([3], barred: [0]) == ChosenPlan { ..nothing, unreached: [3] }
 }
 
 test "a wanted, barred or starting node that isn't in the graph is refused" {
@@ -345,24 +293,6 @@ test "the bound for chosen nodes allows for a hub, but not for one that can be b
   expect two_hubs.planned_for([3, 4, 5, 6, 7]).lower_bound == 3
 }
 
-data Choice { wanted: List<Int>, barred: List<Int> }
-
-// The lists may have repeats, starts and nodes in common. Few or most nodes may be wanted.
-fn drawn_choice(case: Case, seed: u64) -> Choice {
-  var rng = random.new(~seed)
-  count = case.node_count
-  wanted = List.filled_by(rng.below([5, count, 3 * count][rng.below(3)]), _ => rng.below(count))
-  Choice { wanted, barred: List.filled_by(rng.below(2 + count / 6), _ => rng.below(count)) }
-}
-
-fn Case.without(self, barred: [Int]) -> Case {
-  Case {
-    node_count: @node_count,
-    links: @links.filter(((a, b)) => not barred.has(a) and not barred.has(b)),
-    starts: @starts.filter(start => not barred.has(start)),
-  }
-}
-
 // Plays the calls out. `open` has no barred node's links, so a call with one in it fails here.
 fn expect_sound_delivery(open: Case, wanted: [Int], planned: ChosenPlan) {
   var informed = Set.of(open.starts), may_call = Set.of(open.starts), senders = Set<Int>()
@@ -411,30 +341,28 @@ fn expect_bound_is_of_use(open: Case, wanted: [Int], lower_bound: Int) {
 }
 
 // Returns the plan, for any further checks.
-fn expect_sound_for(case: Case, choice: Choice) -> ChosenPlan {
-  planned = case.planned_for(choice.wanted, choice.barred)
-  open = case.without(choice.barred)
-  expect_sound_delivery(open, choice.wanted, planned)
-  expect_gathers_the_wanted(open, choice.wanted, planned)
-  expect_bound_is_of_use(open, choice.wanted, planned.lower_bound)
-  expect 0 <= planned.lower_bound <= planned.broadcast.size <= open.planned().broadcast.size
+fn expect_sound_for(case: Case) -> ChosenPlan {
+  planned = case.planned_for_wanted()
+  open = case.without_barred()
+  expect_sound_delivery(open, case.wanted, planned)
+  expect_gathers_the_wanted(open, case.wanted, planned)
+  expect_bound_is_of_use(open, case.wanted, planned.lower_bound)
+  expect 0 <= planned.lower_bound <= planned.broadcast.size <= open.rounds_for_everyone()
   planned
 }
 
-fn fewest_rounds_for(case: Case, choice: Choice) -> Int {
-  open = case.without(choice.barred)
-  model.fewest_rounds_for(open.links, open.starts, choice.wanted)
+fn fewest_rounds_for(case: Case) -> Int {
+  open = case.without_barred()
+  model.fewest_rounds_for(open.links, open.starts, case.wanted)
 }
 
 test "a plan for chosen nodes keeps the rules on any small graph" (seed: u64) {
-  case = small_case(seed)
-  choice = drawn_choice(case, seed)
-  expect expect_sound_for(case, choice).lower_bound <= fewest_rounds_for(case, choice)
+  case = small_case(seed).with_drawn_choice(seed)
+  expect expect_sound_for(case).lower_bound <= fewest_rounds_for(case)
 }
 
 test "a plan for chosen nodes keeps the rules on graphs of up to 300 nodes" (seed: u64) {
-  case = larger_case(seed)
-  _ = expect_sound_for(case, drawn_choice(case, seed))
+  _ = expect_sound_for(larger_case(seed).with_drawn_choice(seed))
 }
 
 test "on a tree with one start, the wanted nodes are served in the fewest rounds" (
@@ -444,47 +372,24 @@ test "on a tree with one start, the wanted nodes are served in the fewest rounds
   // Node 10 is linked to all the others, so it's only a tree once that's barred.
   links = plain.tree_of(picks)
   spokes = List.filled_by(10, node => (node, 10))
-  case = Case { node_count: 11, links: spokes + links, starts: [10, Int(seed % 10)] }
-  var choice = drawn_choice(case, seed)
-  choice.barred.push(10)
-  planned = expect_sound_for(case, choice)
-  expect planned.broadcast.size == planned.lower_bound == fewest_rounds_for(case, choice)
+  network = Case { node_count: 11, links: spokes + links, starts: [10, Int(seed % 10)] }
+  var case = network.with_drawn_choice(seed)
+  case.barred.push(10)
+  planned = expect_sound_for(case)
+  expect planned.broadcast.size == planned.lower_bound == fewest_rounds_for(case)
 }
 
 test "order and repeats make no difference to a plan for chosen nodes" (seed: u64) {
-  case = each(small_case(seed), larger_case(seed))
-  Choice { wanted, barred } = drawn_choice(case, seed)
-  links = case.links + case.links.map(((a, b)) => (b, a)).reversed()
-  repeated = Case { ..case, links, starts: case.starts + case.starts.reversed() }
-  expect repeated.planned_for(wanted.reversed() + wanted, barred.reversed() + barred)
-    == case.planned_for(wanted, barred)
-}
+  case = each(small_case(seed), larger_case(seed)).with_drawn_choice(seed)
+  repeated = Case {
+    node_count: case.node_count,
+    links: case.links + case.links.map(((a, b)) => (b, a)).reversed(),
+    starts: case.starts + case.starts.reversed(),
+    wanted: case.wanted.reversed() + case.wanted,
+    barred: case.barred.reversed() + case.barred,
+  }
 
-// The plan's rounds once the nodes are numbered at random and the links are shuffled.
-fn shuffled_rounds_for(case: Case, choice: Choice, seed: u64) -> Int {
-  var rng = random.new(seed), number = List.filled_by(case.node_count, node => node)
-  rng.shuffle(edit number)
-  var links = case.links.map(((a, b)) => (number[a], number[b]))
-  rng.shuffle(edit links)
-  shuffled = Case { ..case, links, starts: case.starts.map(node => number[node]) }
-  wanted = choice.wanted.map(node => number[node])
-  planned = shuffled.planned_for(wanted, choice.barred.map(node => number[node]))
-  planned.broadcast.size
-}
-
-// The spines are 0 to 3, the leaves are 4 to 35, and each leaf has the next 40 hosts.
-fn leaf_and_spine(start: Int) -> Case {
-  uplinks = List.filled_by(4 * 32, i => (i / 32, 4 + i % 32))
-  host_links = List.filled_by(32 * 40, i => (4 + i / 40, 36 + i))
-  Case { node_count: 1316, links: uplinks + host_links, starts: [start] }
-}
-
-fn last_hosts() -> Choice {
-  Choice { wanted: List.filled_by(32, i => 75 + 40 * i), barred: [] }
-}
-
-fn all_hosts() -> Choice {
-  Choice { wanted: List.filled_by(1280, i => 36 + i), barred: [] }
+  expect repeated.planned_for_wanted() == case.planned_for_wanted()
 }
 
 test "wanted nodes that are all linked need no relay" {
@@ -494,36 +399,37 @@ test "wanted nodes that are all linked need no relay" {
 }
 
 test "spines share the work" {
-  expect expect_sound_for(leaf_and_spine(36), last_hosts()).broadcast.size == 12
-  expect expect_sound_for(leaf_and_spine(36), all_hosts()).broadcast.size == 51
+  expect expect_sound_for(leaf_and_spine(36).wanting(last_hosts())).broadcast.size == 12
+  expect expect_sound_for(leaf_and_spine(36).wanting(all_hosts())).broadcast.size == 51
 }
 
 test "spines share the work however the nodes are numbered" (seed: u64) {
-  expect shuffled_rounds_for(leaf_and_spine(36), last_hosts(), seed) <= 14
-  expect shuffled_rounds_for(leaf_and_spine(36), all_hosts(), seed) <= 53
+  expect leaf_and_spine(36).wanting(last_hosts()).shuffled(seed).rounds_for_wanted() <= 14
+  expect leaf_and_spine(36).wanting(all_hosts()).shuffled(seed).rounds_for_wanted() <= 53
 }
 
 test "spines share the work when one is the start, and the others are on no shortest path" (
   seed: u64,
 ) {
   // On its own, the first spine would take 72 rounds.
-  expect shuffled_rounds_for(leaf_and_spine(0), all_hosts(), seed) <= 52
+  expect leaf_and_spine(0).wanting(all_hosts()).shuffled(seed).rounds_for_wanted() <= 52
 }
 
 test "the other spines share the work of one that's barred" (seed: u64) {
-  expect shuffled_rounds_for(leaf_and_spine(36), Choice { ..all_hosts(), barred: [0] }, seed) <= 55
+  network = leaf_and_spine(36).wanting(all_hosts(), barred: [0])
+  expect network.shuffled(seed).rounds_for_wanted() <= 55
 }
 
 test "hubs share their hosts" {
   hubs = shape(45, (a, b) => if b <= 4 { a == 0 } else { 1 <= a <= 4 })
-  planned = expect_sound_for(hubs, Choice { wanted: List.filled_by(40, i => 5 + i), barred: [] })
+  planned = expect_sound_for(hubs.wanting(List.filled_by(40, i => 5 + i)))
   expect planned.broadcast.size == 13 and planned.relays == [1, 2, 3, 4]
 }
 
 test "spines share the work when the hosts of a leaf are linked in a row" {
   network = leaf_and_spine(36)
-  rows = all_hosts().wanted.filter(host => (host - 36) % 40 > 0).map(host => (host - 1, host))
-  planned = expect_sound_for(Case { ..network, links: network.links + rows }, all_hosts())
+  rows = all_hosts().filter(host => (host - 36) % 40 > 0).map(host => (host - 1, host))
+  planned = expect_sound_for(Case { ..network, links: network.links + rows, wanted: all_hosts() })
 
   // The last leaf hears in round 11, and 40 hosts in a row need 7 more, as on a wheel.
   expect planned.broadcast.size <= 20
@@ -546,14 +452,14 @@ test "each sender on the way to the canary makes that call first" {
 
 test "the calls that the canary passes keep their order" {
   tree = Case { node_count: 7, links: [(0, 1), (1, 2), (2, 3), (0, 4), (0, 5), (0, 6)] }
-  planned = tree.planned_for(List.filled_by(7, node => node), canary: 6)
+  planned = tree.planned_for(tree.nodes(), canary: 6)
   expect pairs_of(planned.broadcast) == [[(0, 6)], [(0, 1)], [(0, 4), (1, 2)], [(0, 5), (2, 3)]]
 }
 
 test "a canary counts as wanted, and is never a relay" {
   apart = ring_of_six().planned_for([2], canary: 4)
   expect pairs_of(apart.broadcast) == [[(0, 5)], [(0, 1), (5, 4)], [(1, 2)]]
-    and apart.relays == [1, 5]
+  expect apart.relays == [1, 5]
 
   on_the_way = ring_of_six().planned_for([2], canary: 1)
   expect pairs_of(on_the_way.broadcast) == [[(0, 1)], [(1, 2)]] and on_the_way.relays.is_empty()
@@ -564,7 +470,7 @@ test "a canary that's a start, is barred or is out of reach moves no call" {
 
   barred = ring_of_six().planned_for([2], barred: [1], canary: 1)
   expect pairs_of(barred.broadcast) == [[(0, 5)], [(5, 4)], [(4, 3)], [(3, 2)]]
-    and barred.unreached == [1]
+  expect barred.unreached == [1]
 
   cut_off = ring_of_six().planned_for([2], barred: [3, 5], canary: 4)
   expect pairs_of(cut_off.broadcast) == [[(0, 1)], [(1, 2)]] and cut_off.unreached == [4]
@@ -584,14 +490,14 @@ test "a canary that isn't in the graph is refused, just as a wanted node is" {
 
 test "a canary behind a spine doesn't wait for the other hosts" {
   network = leaf_and_spine(36)
-  expect round_of(network.planned_for(all_hosts().wanted).broadcast, 1315) == 41
+  expect round_of(network.planned_for(all_hosts()).broadcast, 1315) == 41
 
-  planned = network.planned_for(all_hosts().wanted, canary: 1315)
+  planned = network.planned_for(all_hosts(), canary: 1315)
   expect round_of(planned.broadcast, 1315) == 4 and planned.broadcast.size == 52
 }
 
 test "a canary on the start's leaf goes ahead of the spines" {
-  planned = leaf_and_spine(36).planned_for(last_hosts().wanted, canary: 75)
+  planned = leaf_and_spine(36).planned_for(last_hosts(), canary: 75)
   expect pairs_of(planned.broadcast[..2]) == [[(36, 4)], [(4, 75)]] and planned.broadcast.size == 13
 }
 
@@ -606,11 +512,11 @@ test "a canary costs no round on a tree with one start" {
 test "on a tree with one start, a canary may wait many rounds to save the plan one" {
   // With only one spine, the network is a tree.
   network = leaf_and_spine(36)
-  early = network.planned_for(all_hosts().wanted, barred: [1, 2, 3], canary: 1315)
+  early = network.planned_for(all_hosts(), barred: [1, 2, 3], canary: 1315)
   expect round_of(early.broadcast, 1315) == 4
   expect early.broadcast.size == early.lower_bound == 73
 
-  held_back = network.planned_for(all_hosts().wanted, barred: [1, 2, 3, 1314], canary: 1315)
+  held_back = network.planned_for(all_hosts(), barred: [1, 2, 3, 1314], canary: 1315)
   expect round_of(held_back.broadcast, 1315) == 34 and held_back.unreached == [1314]
   expect held_back.broadcast.size == held_back.lower_bound == 72
 }
@@ -618,7 +524,7 @@ test "on a tree with one start, a canary may wait many rounds to save the plan o
 test "a canary that can't go first still passes the calls that can wait" {
   // Node 0 has a path from 1 to 4, and the leaves 5, 6 and 7.
   tree = Case { node_count: 8, links: [(0, 1), (1, 2), (2, 3), (3, 4), (0, 5), (0, 6), (0, 7)] }
-  planned = tree.planned_for(List.filled_by(8, node => node), canary: 7)
+  planned = tree.planned_for(tree.nodes(), canary: 7)
   expect pairs_of(planned.broadcast)
     == [[(0, 1)], [(0, 7), (1, 2)], [(0, 5), (2, 3)], [(0, 6), (3, 4)]]
 }
@@ -641,19 +547,19 @@ fn most_rounds_for(open: Case, lower_bound: Int) -> Int {
   links = open.links.filter(((a, b)) => a != b and reachable.has(a))
   link_count = Set.of(links.map(((a, b)) => (min(a, b), max(a, b)))).size
   is_one_tree = Set.of(open.starts).size == 1 and link_count == reachable.size - 1
-  if is_one_tree { lower_bound } else { open.planned().broadcast.size }
+  if is_one_tree { lower_bound } else { open.rounds_for_everyone() }
 }
 
 // Returns the plan, for any further checks.
-fn expect_sound_canary(case: Case, choice: Choice, canary: Int) -> ChosenPlan {
-  planned = case.planned_for(choice.wanted, choice.barred, canary)
-  wanted = choice.wanted + [canary]
-  open = case.without(choice.barred)
+fn expect_sound_canary(case: Case, canary: Int) -> ChosenPlan {
+  planned = case.planned_for_wanted(canary)
+  wanted = case.wanted + [canary]
+  open = case.without_barred()
   expect_sound_delivery(open, wanted, planned)
   expect_gathers_the_wanted(open, wanted, planned)
 
   // Only the times of the calls change, and the canary is never later for it.
-  usual = case.planned_for(wanted, choice.barred)
+  usual = Case { ..case, wanted }.planned_for_wanted()
   calls = pairs_of(usual.broadcast).flat_map(round => round)
   expect pairs_of(planned.broadcast).flat_map(round => round).sorted() == calls.sorted()
   expect ChosenPlan { ..planned, broadcast: usual.broadcast, gather: usual.gather } == usual
@@ -675,17 +581,16 @@ fn expect_sound_canary(case: Case, choice: Choice, canary: Int) -> ChosenPlan {
 }
 
 test "any node of a small graph can be the canary" (seed: u64) {
-  case = small_case(seed)
-  choice = drawn_choice(case, seed)
-  for canary in 0..case.node_count { _ = expect_sound_canary(case, choice, canary) }
+  case = small_case(seed).with_drawn_choice(seed)
+  for canary in 0..case.node_count { _ = expect_sound_canary(case, canary) }
 }
 
 test "a canary's calls are moved as in a plain version, on graphs of up to 300 nodes" (
   seed: u64,
   pick: u16,
 ) {
-  case = larger_case(seed)
-  _ = expect_sound_canary(case, drawn_choice(case, seed), Int(pick) % case.node_count)
+  case = larger_case(seed).with_drawn_choice(seed)
+  _ = expect_sound_canary(case, Int(pick) % case.node_count)
 }
 
 test "on a tree with one start, no schedule that's as short serves the canary sooner" (
@@ -693,10 +598,10 @@ test "on a tree with one start, no schedule that's as short serves the canary so
   seed: u64,
 ) {
   links = plain.tree_of(picks)
-  case = Case { node_count: 10, links }
-  wanted = drawn_choice(case, seed).wanted
+  tree = Case { node_count: 10, links }
+  wanted = tree.with_drawn_choice(seed).wanted
   canary = 1 + Int(seed % 9)
-  planned = expect_sound_canary(case, Choice { wanted, barred: [] }, canary)
+  planned = expect_sound_canary(tree.wanting(wanted), canary)
   rounds = planned.broadcast.size
   round = round_of(planned.broadcast, canary) else panic("the canary wasn't called")
   expect rounds == model.fewest_rounds_for(links, [0], wanted + [canary])
