@@ -2,6 +2,7 @@
 // that are named, and ways to renumber them.
 
 import random
+import ./plain
 import ./spread { ChosenPlan, Graph, Plan }
 
 // A graph and its nodes, as a user would give them. A plan for everyone only uses the starts.
@@ -18,6 +19,10 @@ pub fn Case.wanting(self, wanted: [Int], barred: [Int] = []) -> Case {
 }
 
 pub fn Case.nodes(self) -> List<Int> { List.filled_by(@node_count, node => node) }
+
+pub fn Case.neighbors(self) -> List<List<Int>> { plain.neighbors_of(@node_count, @links) }
+
+pub fn Case.reachable(self) -> Set<Int> { Set.of(plain.children_of(@neighbors(), @starts).keys()) }
 
 pub fn Case.planned(self) -> Plan { spread.plan(Graph.new(@node_count, @links), @starts) }
 

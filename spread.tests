@@ -1,54 +1,10 @@
 import ./cases {
   Case, all_hosts, larger_case, last_hosts, leaf_and_spine, ring_of_six, shape, small_case,
 }
+import ./checks { expect_bound_is_of_use, expect_sound_chosen_plan, expect_sound_plan }
 import ./model
 import ./notation { pairs_of }
 import ./plain
-
-fn Case.neighbors(self) -> List<List<Int>> { plain.neighbors_of(@node_count, @links) }
-
-fn Case.reachable(self) -> Set<Int> { Set.of(plain.children_of(@neighbors(), @starts).keys()) }
-
-fn expect_can_share_a_round(case: Case, calls: [Call]) {
-  ends = calls.map(call => call.from) + calls.map(call => call.to)
-  expect not calls.is_empty() and Set.of(ends).size == ends.size
-  for call in calls {
-    expect case.links.has((call.from, call.to)) or case.links.has((call.to, call.from))
-  }
-}
-
-// Plays the calls out, without the package's own check.
-fn expect_sound_broadcast(case: Case, planned: Plan) {
-  var informed = Set.of(case.starts)
-  for calls in planned.broadcast {
-    expect_can_share_a_round(case, calls)
-    for call in calls { expect informed.has(call.from) and not informed.has(call.to) }
-    informed.extend(calls.map(call => call.to))
-  }
-
-  expect informed == case.reachable()
-  nodes = List.filled_by(case.node_count, node => node)
-  expect planned.unreached == nodes.filter(node => not informed.has(node))
-}
-
-// Gives each reachable node a result, and has each sender hand over all the results that it holds.
-fn expect_sound_gather(case: Case, planned: Plan) {
-  reachable = case.reachable()
-  var held = List.filled(case.node_count, List<Int>())
-  for node in reachable { held[node].push(node) }
-  for calls in planned.gather {
-    expect_can_share_a_round(case, calls)
-    for call in calls {
-      expect not held[call.from].is_empty() and not held[call.to].is_empty()
-      results = replace(edit held[call.from], [])
-      held[call.to].append(results)
-    }
-  }
-
-  expect planned.gather.size == planned.broadcast.size
-  expect held.flat_map(results => results).sorted() == reachable.keys().sorted()
-  for node, results in held { expect results.is_empty() != case.starts.has(node) }
-}
 
 // Ties may be broken either way, so this compares the receivers' urgencies and not their numbers.
 fn expect_most_urgent_receivers(case: Case, planned: Plan) {
@@ -76,8 +32,7 @@ fn expect_most_urgent_receivers(case: Case, planned: Plan) {
 
 fn expect_sound(case: Case) {
   planned = case.planned()
-  expect_sound_broadcast(case, planned)
-  expect_sound_gather(case, planned)
+  expect_sound_plan(case, planned)
   expect_most_urgent_receivers(case, planned)
   expect model.set_of(case.reachable().keys()) == model.reachable(case.links, case.starts)
   expect 0 <= planned.lower_bound <= model.fewest_rounds(case.links, case.starts)
@@ -88,8 +43,7 @@ test "a plan keeps the rules on any small graph" (seed: u64) { expect_sound(smal
 test "a plan keeps the rules, and favors the urgent, on graphs of up to 300 nodes" (seed: u64) {
   case = larger_case(seed)
   planned = case.planned()
-  expect_sound_broadcast(case, planned)
-  expect_sound_gather(case, planned)
+  expect_sound_plan(case, planned)
   expect_most_urgent_receivers(case, planned)
 }
 
@@ -186,14 +140,7 @@ test "the lower bound allows for distance" {
 
 test "the lower bound allows for doubling and distance on graphs of up to 300 nodes" (seed: u64) {
   case = larger_case(seed)
-  neighbors = case.neighbors()
-  var within_reach = Set.of(case.starts), most_informed = within_reach.size
-  for _ in 0..case.planned().lower_bound {
-    for node in within_reach.keys() { within_reach.extend(neighbors[node]) }
-    most_informed = min(2 * most_informed, case.node_count)
-  }
-
-  expect within_reach == case.reachable() and most_informed >= within_reach.size
+  expect_bound_is_of_use(case.wanting(case.nodes()), case.planned().lower_bound)
 }
 
 test "the lower bound allows for a hub beyond a cycle" {
@@ -293,61 +240,13 @@ test "the bound for chosen nodes allows for a hub, but not for one that can be b
   expect two_hubs.planned_for([3, 4, 5, 6, 7]).lower_bound == 3
 }
 
-// Plays the calls out. `open` has no barred node's links, so a call with one in it fails here.
-fn expect_sound_delivery(open: Case, wanted: [Int], planned: ChosenPlan) {
-  var informed = Set.of(open.starts), may_call = Set.of(open.starts), senders = Set<Int>()
-  for calls in planned.broadcast {
-    expect_can_share_a_round(open, calls)
-    for call in calls { expect may_call.has(call.from) and not informed.has(call.to) }
-
-    // A node that lets a round go by makes no more calls.
-    may_call = Set.of(calls.map(call => call.from) + calls.map(call => call.to))
-    informed.extend(calls.map(call => call.to))
-    senders.extend(calls.map(call => call.from))
-  }
-
-  reachable = open.reachable()
-  for node in wanted { expect informed.has(node) == reachable.has(node) }
-  expect planned.unreached == Set.of(wanted).difference(reachable).keys().sorted()
-  expect planned.relays == informed.difference(Set.of(wanted + open.starts)).keys().sorted()
-  expect planned.relays.all(relay => senders.has(relay))
-}
-
-fn expect_gathers_the_wanted(open: Case, wanted: [Int], planned: ChosenPlan) {
-  served = Set.of(wanted).intersection(open.reachable())
-  var held = List.filled_by(open.node_count, node => Set.of([node]).intersection(served))
-  for calls in planned.gather {
-    for call in calls {
-      results = replace(edit held[call.from], Set())
-      held[call.to].add_all(results)
-    }
-  }
-
-  expect Set.of(open.starts.flat_map(start => held[start].keys())) == served
-  turned = planned.gather.map(calls => calls.map(call => Call { from: call.to, to: call.from }))
-  expect turned.reversed() == planned.broadcast
-}
-
-fn expect_bound_is_of_use(open: Case, wanted: [Int], lower_bound: Int) {
-  neighbors = open.neighbors()
-  var within_reach = Set.of(open.starts), most_informed = within_reach.size
-  for _ in 0..lower_bound {
-    for node in within_reach.keys() { within_reach.extend(neighbors[node]) }
-    most_informed = min(2 * most_informed, open.node_count)
-  }
-
-  goal = Set.of(wanted + open.starts).intersection(open.reachable())
-  expect within_reach.has_all(goal) and most_informed >= goal.size
-}
-
 // Returns the plan, for any further checks.
 fn expect_sound_for(case: Case) -> ChosenPlan {
   planned = case.planned_for_wanted()
-  open = case.without_barred()
-  expect_sound_delivery(open, case.wanted, planned)
-  expect_gathers_the_wanted(open, case.wanted, planned)
-  expect_bound_is_of_use(open, case.wanted, planned.lower_bound)
-  expect 0 <= planned.lower_bound <= planned.broadcast.size <= open.rounds_for_everyone()
+  expect_sound_chosen_plan(case, planned)
+  expect_bound_is_of_use(case, planned.lower_bound)
+  expect 0 <= planned.lower_bound <= planned.broadcast.size
+  expect planned.broadcast.size <= case.without_barred().rounds_for_everyone()
   planned
 }
 
@@ -553,13 +452,11 @@ fn most_rounds_for(open: Case, lower_bound: Int) -> Int {
 // Returns the plan, for any further checks.
 fn expect_sound_canary(case: Case, canary: Int) -> ChosenPlan {
   planned = case.planned_for_wanted(canary)
-  wanted = case.wanted + [canary]
-  open = case.without_barred()
-  expect_sound_delivery(open, wanted, planned)
-  expect_gathers_the_wanted(open, wanted, planned)
+  ordinary = Case { ..case, wanted: case.wanted + [canary] }
+  expect_sound_chosen_plan(ordinary, planned)
 
   // Only the times of the calls change, and the canary is never later for it.
-  usual = Case { ..case, wanted }.planned_for_wanted()
+  usual = ordinary.planned_for_wanted()
   calls = pairs_of(usual.broadcast).flat_map(round => round)
   expect pairs_of(planned.broadcast).flat_map(round => round).sorted() == calls.sorted()
   expect ChosenPlan { ..planned, broadcast: usual.broadcast, gather: usual.gather } == usual
@@ -569,6 +466,7 @@ fn expect_sound_canary(case: Case, canary: Int) -> ChosenPlan {
     expect planned == usual
   }
 
+  open = case.without_barred()
   most_rounds = most_rounds_for(open, usual.lower_bound)
   expect planned.broadcast.size <= min(most_rounds, usual.broadcast.size + 1)
 
