@@ -15,11 +15,12 @@ pub fn by_doubling(forest: Forest, goal: Size) -> Int {
   claim never panics
   claim terminates
   claim is_doubling_bound(forest, goal, result)
-  claim doubled(forest, result) >= goal
+  claim most_informed_after(forest, result) >= goal
 
   var informed = forest.order.count(node => forest.is_start(node)), rounds = 0
   while informed < goal {
-    invariant informed == doubled(forest, rounds) and is_doubling_bound(forest, goal, rounds)
+    invariant informed == most_informed_after(forest, rounds)
+      and is_doubling_bound(forest, goal, rounds)
     invariant forest.order.is_empty() or rounds < informed
     decreases goal - informed
 
@@ -53,18 +54,18 @@ pub fn by_bottleneck(forest: Forest, branches: Branches, hangs: [Bool]) -> Int {
 }
 
 // The most nodes that could have the item after that many rounds.
-pub spec fn doubled(forest: Forest, rounds: Int) -> Int {
+pub spec fn most_informed_after(forest: Forest, rounds: Int) -> Int {
   claim result >= 0
 
   if rounds <= 0 {
     forest.order.count(node => forest.depth[node] == 0)
   } else {
-    2 * doubled(forest, rounds - 1)
+    2 * most_informed_after(forest, rounds - 1)
   }
 }
 
 pub spec fn is_doubling_bound(forest: Forest, goal: Int, rounds: Int) -> Bool {
-  rounds == 0 or (rounds > 0 and doubled(forest, rounds - 1) < goal)
+  rounds == 0 or (rounds > 0 and most_informed_after(forest, rounds - 1) < goal)
 }
 
 spec fn hanging_from(branches: Branches, hangs: [Bool], node: Int) -> List<Int> {

@@ -35,10 +35,13 @@ pub fn draft_for(graph: Graph, starts: [Int], wanted: [Int]) -> Draft {
   claim result.routes.forest.depth.size == graph.node_count()
     and every node, links in result.routes.forest.depth { (links == 0) == starts.has(node) }
 
-  claim delivers(graph, starts, wanted, result.routes.rounds, result.relays)
+  claim serves_without_waste(graph, starts, wanted, result.routes.rounds, result.relays)
   claim rules.lists_the_unreached(graph, starts, wanted, result.unreached)
   claim is_useful_bound(graph, starts, wanted, result.lower_bound)
-  claim if rules.is_tree(graph, starts) and rules.is_one(starts) { result.is_one_tree }
+  claim if rules.is_tree(graph, starts) and rules.has_at_most_one_start(starts) {
+    result.is_one_tree
+  }
+
   claim if rules.is_tree(graph, starts) { result.routes.rounds.size == result.lower_bound }
   claim if result.is_one_tree { result.routes.rounds.size == result.lower_bound }
   claim if result.rounds_for_everyone is some(rounds) { result.routes.rounds.size <= rounds }
@@ -165,7 +168,7 @@ fn lower_bound_for(
 }
 
 // Whether the rounds serve the wanted nodes by the rules, with just those relays.
-pub spec fn delivers(
+pub spec fn serves_without_waste(
   graph: Graph,
   starts: [Int],
   wanted: [Int],

@@ -23,7 +23,7 @@ fn expect_sound_for(case: Case) -> ChosenPlan {
   planned
 }
 
-fn fewest_rounds_for(case: Case) -> Int {
+fn best_possible_rounds(case: Case) -> Int {
   open = case.without_barred()
   model.fewest_rounds_for(open.links, open.starts, case.wanted)
 }
@@ -32,7 +32,7 @@ fn fewest_rounds_for(case: Case) -> Int {
 
 test "a plan for chosen nodes keeps the rules on any small graph" (seed: u64) {
   case = small_case(seed).with_drawn_choice(seed)
-  expect expect_sound_for(case).lower_bound <= fewest_rounds_for(case)
+  expect expect_sound_for(case).lower_bound <= best_possible_rounds(case)
 }
 
 test "a plan for chosen nodes keeps the rules on graphs of up to 300 nodes" (seed: u64) {
@@ -122,7 +122,7 @@ test "on a tree with one start, the wanted nodes are served in the fewest rounds
   var case = network.with_drawn_choice(seed)
   case.barred.push(10)
   planned = expect_sound_for(case)
-  expect planned.broadcast.size == planned.lower_bound == fewest_rounds_for(case)
+  expect planned.broadcast.size == planned.lower_bound == best_possible_rounds(case)
 }
 
 test "of two routes that are as short, the one whose link or start was given first is taken" {

@@ -76,7 +76,7 @@ pub fn match_rounds(graph: Graph, starts: [Int], by_urgency: [Int]) -> List<List
   loop {
     // The matcher's lists agree with the graph, and with the rounds so far.
     invariant matcher.mirrors(graph, by_urgency, []) and has_served(matcher.nodes, starts, rounds)
-    invariant keeps_the_rules(graph, starts, rounds) and favors(graph, starts, rounds, by_urgency)
+    invariant has_sound_rounds(graph, starts, rounds) and favors(graph, starts, rounds, by_urgency)
     decreases matcher.nodes.count(node => not node.is_served)
 
     spec first = matcher
@@ -131,12 +131,12 @@ fn Matcher.match_senders(edit self, by_urgency: [Int]) {
   for at in 0..@senders.size {
     invariant round.has_asked(@nodes, offers.items(), at) and come_from(offers.items(), 0)
 
-    if @next_offer(@senders[at], by_urgency) is some(offer) { offers.push(offer, is_more_urgent) }
+    if @next_offer(@senders[at], by_urgency) is some(offer) { offers.push(offer, has_lower_rank) }
   }
 
   spec var floors = Floors { latest: 0, of: @nodes.map(_ => 0) }
   var free_senders = offers.size
-  while free_senders > 0 and offers.pop(is_more_urgent) is some(offer) {
+  while free_senders > 0 and offers.pop(has_lower_rank) is some(offer) {
     invariant round.is_offering(@nodes, offers.items(), -1)
     invariant free_senders >= round.count_free(@nodes)
     invariant round.has_floors(@nodes, floors) and come_from(offers.items(), floors.latest)
@@ -168,7 +168,7 @@ fn Matcher.match_senders(edit self, by_urgency: [Int]) {
     next = @next_offer(offer.sender, by_urgency)
     proof after_offering(round, served, @nodes, others, offer, next)
     if next is some(later) {
-      offers.push(later, is_more_urgent)
+      offers.push(later, has_lower_rank)
       proof after_pushing(round, @nodes, others, later, offers.items())
     }
   }
@@ -176,7 +176,7 @@ fn Matcher.match_senders(edit self, by_urgency: [Int]) {
   proof after_the_last_offer(round, @nodes, offers.items(), floors)
 }
 
-fn is_more_urgent(a: Offer, b: Offer) -> Bool { a.rank < b.rank }
+fn has_lower_rank(a: Offer, b: Offer) -> Bool { a.rank < b.rank }
 
 fn Matcher.next_offer(edit self, sender: Int, by_urgency: [Int]) -> Offer? {
   proved require 0 <= sender < @nodes.size and are_in_order(@nodes, by_urgency)
@@ -186,7 +186,7 @@ fn Matcher.next_offer(edit self, sender: Int, by_urgency: [Int]) -> Offer? {
     and has_offered(sender, old @nodes, @nodes, by_urgency, result)
 
   while @nodes[sender].waiting.last() is some(rank) {
-    invariant has_same_calls(old @nodes, @nodes)
+    invariant has_same_progress(old @nodes, @nodes)
       and has_dropped_the_served(old @nodes, @nodes, by_urgency)
     decreases @nodes[sender].waiting.size
 
@@ -290,7 +290,7 @@ fn Matcher.next_sender(edit self, receiver: Int) -> Int? {
   proved require every sender in @nodes[receiver].informed_neighbors { 0 <= sender < @nodes.size }
   claim never panics
   claim identical(@senders, old @senders)
-  claim has_same_choices(old @nodes, @nodes) and has_same_calls(old @nodes, @nodes)
+  claim has_same_choices(old @nodes, @nodes) and has_same_progress(old @nodes, @nodes)
   claim if result is some(sender) {
     @nodes[receiver].informed_neighbors.has(sender) and not @nodes[sender].is_searched
   } else {

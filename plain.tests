@@ -1,5 +1,5 @@
-// A plain version of what NOTES.md says a round and a canary should do, for graphs that are too
-// large for model.tests to search. It uses none of the package's code.
+// A plain version of what README.md and NOTES.md say a round and a canary should do, for graphs
+// that are too large for model.tests to search. It uses none of the package's code.
 
 import random
 import ./model
@@ -51,11 +51,11 @@ pub fn urgency_of(children: Map<Int, List<Int>>, node: Int) -> Urgency {
   (ends.max() else 0, 1 + below.sum(branch => branch.1))
 }
 
-// Takes each of the `wanted` nodes in turn, if it can be called along with those already taken.
-// No round has more receivers than that gives, or has ones that come sooner in `wanted`.
-pub fn best_receivers(neighbors: [List<Int>], informed: Set<Int>, wanted: [Int]) -> List<Int> {
+// Takes each node of `by_urgency` in turn, if it can be called along with those already taken.
+// No round has more receivers than that gives, or has ones that come sooner in `by_urgency`.
+pub fn best_receivers(neighbors: [List<Int>], informed: Set<Int>, by_urgency: [Int]) -> List<Int> {
   var callees = Map<Int, Int>(), taken = List<Int>()
-  for node in wanted {
+  for node in by_urgency {
     if informed.has(node) { continue }
     var untried = copy informed
     if make_room(neighbors, edit untried, edit callees, node) { taken.push(node) }
@@ -124,9 +124,9 @@ test "the best receivers are those that a search of every round finds" (seed: u6
   links = List.filled_by(rng.below(25), _ => (rng.below(10), rng.below(10)))
   informed = List.filled_by(rng.below(6), _ => rng.below(10))
 
-  // With the highest node wanted most, the best set is the highest number.
-  wanted = List.filled_by(10, i => 9 - i)
-  best = best_receivers(neighbors_of(10, links), Set.of(informed), wanted)
+  // With the highest node the most urgent, the best set is the highest number.
+  by_urgency = List.filled_by(10, i => 9 - i)
+  best = best_receivers(neighbors_of(10, links), Set.of(informed), by_urgency)
   outcomes = model.after_one_round(links, model.set_of(informed)).keys()
   expect outcomes.max() == model.set_of(informed + best)
 }

@@ -1,4 +1,5 @@
-// The rules of SPEC.md, as the claims state them. None of this is ever run.
+// The words that the claims use to state the rules of SPEC.md, NOTES.md and README.md. None of this
+// is ever run, and it shares no code with the planning that it judges, apart from Graph and Call.
 
 import ./graph { Graph }
 import ./schedule { Call }
@@ -80,16 +81,16 @@ pub spec fn can_follow(
   }
 }
 
-pub spec fn count_called(calls: [Call], wanted: [Int]) -> Int {
-  calls.count(call => wanted.has(call.to))
+pub spec fn count_called(calls: [Call], favored: [Int]) -> Int {
+  calls.count(call => favored.has(call.to))
 }
 
-// Whether each round calls as many of the `wanted` nodes as any round could in its place.
-pub spec fn serves_most(graph: Graph, starts: [Int], rounds: [List<Call>], wanted: [Int]) -> Bool {
+// Whether each round calls as many of the `favored` nodes as any round could in its place.
+pub spec fn serves_most(graph: Graph, starts: [Int], rounds: [List<Call>], favored: [Int]) -> Bool {
   every round, calls in rounds {
     every rival: List<Call> {
       if can_follow(graph, starts, rounds, round, rival) {
-        count_called(rival, wanted) <= count_called(calls, wanted)
+        count_called(rival, favored) <= count_called(calls, favored)
       }
     }
   }
@@ -290,7 +291,7 @@ pub spec fn with_canary(wanted: [Int], canary: Int?) -> [Int] {
 }
 
 // Whether there's at most one start, however often it's given.
-pub spec fn is_one(starts: [Int]) -> Bool {
+pub spec fn has_at_most_one_start(starts: [Int]) -> Bool {
   every start in starts { start == starts[0] }
 }
 

@@ -24,7 +24,7 @@ pub fn is_broadcast(graph: Graph, starts: [Int], rounds: [List<Call>]) -> Bool {
   for start in starts { is_informed[start] = true }
 
   for round, calls in rounds {
-    invariant every r in 0..round { keeps_rules(graph, starts, rounds, r, rounds[r].size) }
+    invariant every r in 0..round { has_sound_calls(graph, starts, rounds, r, rounds[r].size) }
 
     for at, call in calls {
       invariant every node, flag in is_informed {
@@ -32,7 +32,7 @@ pub fn is_broadcast(graph: Graph, starts: [Int], rounds: [List<Call>]) -> Bool {
       }
 
       // The calls before this one have passed.
-      invariant keeps_rules(graph, starts, rounds, round, at)
+      invariant has_sound_calls(graph, starts, rounds, round, at)
       invariant every i in 0..at {
         graph.has_node(calls[i].from)
           and graph.has_node(calls[i].to)
@@ -63,7 +63,7 @@ pub fn is_broadcast(graph: Graph, starts: [Int], rounds: [List<Call>]) -> Bool {
 }
 
 // Whether the first `count` calls of a round keep the rules.
-spec fn keeps_rules(
+spec fn has_sound_calls(
   graph: Graph,
   starts: [Int],
   rounds: [List<Call>],

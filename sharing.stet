@@ -35,13 +35,13 @@ pub fn share_the_work(
   claim terminates
   claim rules.is_schedule(graph, starts, result) and rules.never_repeats(starts, result)
 
-  matching.match_rounds(graph, starts, by_urgency(graph, forest, is_wanted))
+  matching.match_rounds(graph, starts, needed_first(graph, forest, is_wanted))
 }
 
 // The reachable nodes, most urgent first. From the farthest inward, each node that's needed picks
 // the neighbor that could call it soonest, which is then needed too. The picks only set the order,
 // and the matching decides who really calls whom.
-fn by_urgency(graph: Graph, forest: Forest, is_wanted: [Bool]) -> List<Int> {
+fn needed_first(graph: Graph, forest: Forest, is_wanted: [Bool]) -> List<Int> {
   proved require is_linked_to_parents(graph, forest) and is_wanted.size == graph.node_count()
   claim never panics
   claim is_permutation(result, forest.order)

@@ -239,7 +239,7 @@ pub fn plan_for(
   // With several starts, a canary may cost a round even if each has a tree of its own.
   claim if succeeds
       and rules.is_tree(spec_open, spec_sources)
-      and (canary is none or rules.is_one(spec_sources)) {
+      and (canary is none or rules.has_at_most_one_start(spec_sources)) {
     result.broadcast.size == result.lower_bound
   }
 
@@ -281,7 +281,9 @@ pub fn plan_for(
   spec relays = draft.relays
   broadcast = if canary is some(node) {
     moved = canaries.serve_early(draft.routes, node, draft.canary_limit(open, sources))
-    proof chosen.same_calls_deliver(open, sources, targets, draft.routes.rounds, moved, relays)
+    proof chosen.same_calls_serve_without_waste(
+      open, sources, targets, draft.routes.rounds, moved, relays,
+    )
     moved
   } else {
     draft.routes.rounds

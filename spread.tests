@@ -11,7 +11,7 @@ fn expect_most_urgent_receivers(case: Case, planned: Plan) {
   neighbors = case.neighbors()
   children = plain.children_of(neighbors, case.starts)
   urgency = Map.of(children.keys(), node => (node, plain.urgency_of(children, node)))
-  wanted = children.keys().sorted_by(node => urgency[node]).reversed()
+  by_urgency = children.keys().sorted_by(node => urgency[node]).reversed()
 
   // Where no node has a choice of whom to hear from, the size of a branch makes no difference.
   has_choice = children.any((node, below) => {
@@ -23,7 +23,7 @@ fn expect_most_urgent_receivers(case: Case, planned: Plan) {
   for calls in planned.broadcast {
     receivers = calls.map(call => call.to)
     actual = receivers.map(node => urgency[node]).sorted()
-    best = plain.best_receivers(neighbors, informed, wanted).map(node => urgency[node]).sorted()
+    best = plain.best_receivers(neighbors, informed, by_urgency).map(node => urgency[node]).sorted()
     expect actual.map(branch => branch.0) == best.map(branch => branch.0)
     if has_choice { expect actual == best }
     informed.extend(receivers)

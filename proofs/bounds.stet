@@ -164,7 +164,7 @@ proof fn doubling_limits(
   require forest.spans(graph, starts), timing.fits(graph, starts)
   require 0 <= done <= later, done <= timing.round_count
   decreases later
-  claim informed_after(forest, timing, done).size <= doubled(forest, later)
+  claim informed_after(forest, timing, done).size <= most_informed_after(forest, later)
 
   if later > 0 {
     doubling_limits(graph, starts, forest, timing, min(done, later - 1), later - 1)
@@ -492,7 +492,7 @@ pub proof fn covers_doubling(
 ) {
   require forest.spans(graph, starts),
     0 <= enough <= rounds,
-    doubled(forest, enough) >= forest.order.size
+    most_informed_after(forest, enough) >= forest.order.size
   claim rules.allows_for_doubling(graph, starts, rounds)
 
   spec nodes = range_list(0, graph.neighbors.size)
@@ -517,7 +517,9 @@ pub proof fn covers_doubling_to(
   enough: Int,
   rounds: Int,
 ) {
-  require forest.spans(graph, starts), 0 <= enough <= rounds, doubled(forest, enough) >= goal
+  require forest.spans(graph, starts),
+    0 <= enough <= rounds,
+    most_informed_after(forest, enough) >= goal
   require goal == forest.order.count(node => starts.has(node) or wanted.has(node))
   claim rules.allows_for_doubling_to(graph, starts, wanted, rounds)
 
@@ -541,7 +543,8 @@ proof fn starts_double(graph: Graph, starts: [Int], forest: Forest, enough: Int,
   require forest.spans(graph, starts), 0 <= enough <= rounds
 
   spec nodes = range_list(0, graph.neighbors.size)
-  claim doubled(forest, enough) <= rules.doubled(nodes.count(node => starts.has(node)), rounds)
+  claim most_informed_after(forest, enough)
+    <= rules.doubled(nodes.count(node => starts.has(node)), rounds)
 
   spec roots = forest.order.filter(node => forest.depth[node] == 0)
   spec given = nodes.filter(node => starts.has(node))

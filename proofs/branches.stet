@@ -38,13 +38,13 @@ pub proof fn favors_by_urgency(
       rules.serves_most(graph, starts, rounds, branches.as_urgent_as(forest, need, size))
     }
   } by {
-    spec wanted = branches.as_urgent_as(forest, need, size)
-    spec count = by_urgency.find_where(node => not wanted.has(node)) else by_urgency.size
-    wants_the_same(graph, starts, rounds, by_urgency[..count], wanted)
+    spec favored = branches.as_urgent_as(forest, need, size)
+    spec count = by_urgency.find_where(node => not favored.has(node)) else by_urgency.size
+    favors_the_same(graph, starts, rounds, by_urgency[..count], favored)
   }
 }
 
-proof fn wants_the_same(graph: Graph, starts: [Int], rounds: [List<Call>], a: [Int], b: [Int]) {
+proof fn favors_the_same(graph: Graph, starts: [Int], rounds: [List<Call>], a: [Int], b: [Int]) {
   require rules.serves_most(graph, starts, rounds, a),
     every node: Int { a.has(node) == b.has(node) }
   claim rules.serves_most(graph, starts, rounds, b)
@@ -64,7 +64,7 @@ pub proof fn favoring_fills_rounds(
   require every calls in rounds { not calls.is_empty() }
   claim rules.has_full_rounds(graph, starts, rounds)
 
-  spec wanted = branches.as_urgent_as(forest, 0, 0)
+  spec favored = branches.as_urgent_as(forest, 0, 0)
   prove every round, calls in rounds {
     every rival: List<Call> {
       if rules.can_follow(graph, starts, rounds, round, rival) { rival.size <= calls.size }
@@ -72,9 +72,9 @@ pub proof fn favoring_fills_rounds(
   } by {
     stays_in_forest(graph, starts, forest, rounds, round)
     prove every call in rival {
-      graph.has_link(call.from, call.to) and forest.order.has(call.to) and wanted.has(call.to)
+      graph.has_link(call.from, call.to) and forest.order.has(call.to) and favored.has(call.to)
     }
 
-    prove rules.count_called(rival, wanted) == rival.size
+    prove rules.count_called(rival, favored) == rival.size
   }
 }

@@ -291,7 +291,7 @@ proof fn moves_do_no_harm(
           and rules.never_repeats(starts, rounds)
       }
     } by {
-      trees.keeps_time(starts, forest, turns, arrival, rounds)
+      trees.arrivals_are_in_time(starts, forest, turns, arrival, rounds)
     }
 
     prove every usual: List<Int> {

@@ -117,7 +117,7 @@ proof fn bound_is_of_use(
 
   require forest.spans(graph, starts), branches.measures(graph, forest), flags(wanted, is_wanted)
   require kept.delivers(graph, starts, is_wanted), kept.forest.is_cut_from(forest)
-  require 0 <= by_doubling <= rounds, bounds.doubled(forest, by_doubling) >= goal
+  require 0 <= by_doubling <= rounds, bounds.most_informed_after(forest, by_doubling) >= goal
   require every node in kept.forest.order {
     kept.forest.depth[node] <= rounds
       and bounds.leaves_time_for(kept.forest, kept.branches, branches.hangs, node, rounds)
@@ -198,7 +198,7 @@ proof fn everyone_includes_the_wanted(graph: Graph, starts: [Int], wanted: [Int]
   }
 }
 
-pub proof fn same_calls_deliver(
+pub proof fn same_calls_serve_without_waste(
   graph: Graph,
   starts: [Int],
   wanted: [Int],
@@ -206,11 +206,12 @@ pub proof fn same_calls_deliver(
   moved: [List<Call>],
   relays: [Int],
 ) {
-  require delivers(graph, starts, wanted, usual, relays), rules.has_same_calls(moved, usual)
+  require serves_without_waste(graph, starts, wanted, usual, relays),
+    rules.has_same_calls(moved, usual)
   require rules.sends_after_receiving(starts, moved), rules.has_one_call_at_a_time(moved)
   require rules.never_repeats(starts, moved), rules.keeps_calling(moved)
   require every calls in moved { not calls.is_empty() }
-  claim delivers(graph, starts, wanted, moved, relays)
+  claim serves_without_waste(graph, starts, wanted, moved, relays)
 
   prove every calls in moved {
     every call in calls { rules.has_call(usual, call.from, call.to) }

@@ -19,7 +19,7 @@ spec fn Floors.raised(self, nodes: [Node], rank: Int) -> Floors {
 
 // Whether the offers are in heap order, and none is before `rank`.
 spec fn come_from(offers: [Offer], rank: Int) -> Bool {
-  is_heap(offers, is_more_urgent) and every offer in offers { offer.rank >= rank }
+  is_heap(offers, has_lower_rank) and every offer in offers { offer.rank >= rank }
 }
 
 // Whether no sender that could call the node of that rank has a floor over `most`.
@@ -117,15 +117,15 @@ proof fn no_rival_calls_more(
 
   require 0 <= cutoff <= round.by_urgency.size
 
-  spec wanted = round.by_urgency[..cutoff]
-  claim rules.count_called(rival, wanted) <= rules.count_called(calls, wanted)
+  spec favored = round.by_urgency[..cutoff]
+  claim rules.count_called(rival, favored) <= rules.count_called(calls, favored)
 
-  spec theirs = rival.filter(call => wanted.has(call.to))
-  spec ours = calls.filter(call => wanted.has(call.to)).map(call => call.to)
+  spec theirs = rival.filter(call => favored.has(call.to))
+  spec ours = calls.filter(call => favored.has(call.to)).map(call => call.to)
   prove every call in rival {
-    if wanted.has(call.to) {
+    if favored.has(call.to) {
       other = stand_in(nodes, floors, cutoff, call)
-      wanted.has(other)
+      favored.has(other)
         and if floors.of[call.from] < cutoff {
           nodes[call.from].callee == other
         } else {

@@ -19,7 +19,8 @@ spec fn are_in_order(nodes: [Node], by_urgency: [Int]) -> Bool {
     }
 }
 
-spec fn has_same_calls(before: [Node], after: [Node]) -> Bool {
+// Whether the round has got no further: the callees, the served nodes and the marks are the same.
+spec fn has_same_progress(before: [Node], after: [Node]) -> Bool {
   after.size == before.size and every i, node in after {
     node.callee == before[i].callee
       and node.is_served == before[i].is_served
@@ -57,7 +58,7 @@ spec fn has_offered(
   by_urgency: [Int],
   next: Offer?,
 ) -> Bool {
-  has_same_calls(before, after)
+  has_same_progress(before, after)
     and has_dropped_the_served(before, after, by_urgency)
     and (next is not none) == has_work(before, sender, by_urgency)
     and if next is some(offer) {
@@ -146,7 +147,7 @@ spec fn Round.has_offers(self, nodes: [Node], offers: [Offer], senders: [Int], s
 spec fn Round.has_asked(self, nodes: [Node], offers: [Offer], count: Int) -> Bool {
   0 <= count <= @senders.size
     and has_dropped_the_served(@first, nodes, @by_urgency)
-    and has_same_calls(@first, nodes)
+    and has_same_progress(@first, nodes)
     and @has_offers(nodes, offers, @senders[..count], -1)
     and offers.size == @senders[..count].count(sender => has_work(@first, sender, @by_urgency))
 }

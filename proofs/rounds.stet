@@ -59,7 +59,7 @@ spec fn has_served(nodes: [Node], starts: [Int], rounds: [List<Call>]) -> Bool {
   every i, node in nodes { node.is_served == has_item(starts, rounds, rounds.size, i) }
 }
 
-spec fn keeps_the_rules(graph: Graph, starts: [Int], rounds: [List<Call>]) -> Bool {
+spec fn has_sound_rounds(graph: Graph, starts: [Int], rounds: [List<Call>]) -> Bool {
   every round, calls in rounds {
     not calls.is_empty() and rules.can_follow(graph, starts, rounds, round, calls)
   }

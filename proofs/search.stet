@@ -160,7 +160,7 @@ proof fn after_closing(
 ) {
   require has_followed_up(before, newcomer, swaps, others + [lead])
   require has_same_choices(before, after),
-    has_same_calls(before, after),
+    has_same_progress(before, after),
     has_searched_around(after, lead.receiver)
   claim has_followed_up(after, newcomer, swaps, others)
 }

@@ -81,7 +81,7 @@ pub spec fn is_finished(
     and every node, links in forest.depth { (links > 0) == (arrival[node] > 0) }
 }
 
-pub proof fn keeps_time(
+pub proof fn arrivals_are_in_time(
   starts: [Int],
   forest: Forest,
   turns: [List<Int>],
@@ -100,7 +100,7 @@ pub proof fn keeps_time(
   claim rules.never_repeats(starts, rounds)
 }
 
-proof fn keeps_the_rules(
+proof fn finished_schedule_is_sound(
   graph: Graph,
   starts: [Int],
   forest: Forest,
@@ -111,7 +111,7 @@ proof fn keeps_the_rules(
   require forest.spans(graph, starts), is_finished(forest, turns, arrival, rounds)
   claim rules.is_schedule(graph, starts, rounds) and rules.never_repeats(starts, rounds)
 
-  keeps_time(starts, forest, turns, arrival, rounds)
+  arrivals_are_in_time(starts, forest, turns, arrival, rounds)
 }
 
 pub proof fn calls_in_turn(
@@ -273,12 +273,12 @@ proof fn favors_the_longest(
       }
     }
   } by {
-    spec wanted = branches.as_urgent_as(forest, need, 0)
-    spec theirs = rival.filter(call => wanted.has(call.to))
-    spec ours = calls.filter(call => wanted.has(call.to)).map(call => call.to)
+    spec favored = branches.as_urgent_as(forest, need, 0)
+    spec theirs = rival.filter(call => favored.has(call.to))
+    spec ours = calls.filter(call => favored.has(call.to)).map(call => call.to)
     prove every call in theirs {
       callee = callee_of(branches, arrival, round, call.from)
-      wanted.has(callee)
+      favored.has(callee)
         and rules.is_called(calls, callee)
         and forest.parent.get(callee) == call.from
     } by {
@@ -314,7 +314,7 @@ proof fn finished_schedule_suits(
       }
     }
   } by {
-    keeps_the_rules(graph, starts, forest, branches.longest_first, arrival, rounds)
+    finished_schedule_is_sound(graph, starts, forest, branches.longest_first, arrival, rounds)
     if branches.all_hang(forest) {
       favors_the_longest(graph, starts, forest, branches, arrival, rounds)
     }
