@@ -103,7 +103,7 @@ fn move_ahead(edit children: [Int], child: Int, need: [Int], rounds_left: Int) -
 // Whether the rounds keep the rules on when a call may be made, from the forest's starts.
 pub spec fn keeps_time(forest: Forest, rounds: [List<Call>]) -> Bool {
   every starts: List<Int> {
-    if every node, links in forest.depth { (links == 0) == starts.has(node) } {
+    if every node, depth in forest.depth { (depth == 0) == starts.has(node) } {
       rules.sends_after_receiving(starts, rounds)
         and rules.has_one_call_at_a_time(rounds)
         and rules.never_repeats(starts, rounds)

@@ -33,7 +33,7 @@ pub fn draft_for(graph: Graph, starts: [Int], wanted: [Int]) -> Draft {
   claim never panics
   claim terminates
   claim result.routes.forest.depth.size == graph.node_count()
-    and every node, links in result.routes.forest.depth { (links == 0) == starts.has(node) }
+    and every node, depth in result.routes.forest.depth { (depth == 0) == starts.has(node) }
 
   claim serves_without_waste(graph, starts, wanted, result.routes.rounds, result.relays)
   claim rules.lists_the_unreached(graph, starts, wanted, result.unreached)

@@ -26,8 +26,8 @@ pub fn Forest.grow(graph: Graph, starts: [Int]) -> Forest {
   var parent = List.filled(graph.node_count(), -1)
   var children = List.filled(graph.node_count(), List<Int>())
   for at, start in starts {
-    invariant every node, links in depth {
-      links == if starts[..at].has(node) { 0 } else { -1 }
+    invariant every node, node_depth in depth {
+      node_depth == if starts[..at].has(node) { 0 } else { -1 }
     }
 
     if depth[start] < 0 {
@@ -91,15 +91,15 @@ pub fn Forest.unreached(self) -> List<Int> {
 
 // Whether this is a breadth-first forest of that graph, from those starts.
 pub spec fn Forest.spans(self, graph: Graph, starts: [Int]) -> Bool {
-  is_rooted(graph, starts, @depth, @parent) and every node, links in @depth {
-    if links >= 0 { is_near_all(graph.neighbors[node], @depth, links) }
+  is_rooted(graph, starts, @depth, @parent) and every node, depth in @depth {
+    if depth >= 0 { is_near_all(graph.neighbors[node], @depth, depth) }
   }
 }
 
 // Whether this is the whole forest, or that with some of its branches cut off.
 pub spec fn Forest.is_cut_from(self, whole: Forest) -> Bool {
-  @depth.size == whole.depth.size and every node, links in @depth {
-    links < 0 or (links == whole.depth[node] and @parent[node] == whole.parent[node])
+  @depth.size == whole.depth.size and every node, depth in @depth {
+    depth < 0 or (depth == whole.depth[node] and @parent[node] == whole.parent[node])
   }
 }
 
@@ -107,7 +107,7 @@ pub spec fn Forest.is_cut_from(self, whole: Forest) -> Bool {
 pub spec fn Forest.ancestor(self, node: Int, level: Int) -> Int {
   decreases @depth.get(node) else 0
 
-  if @depth.get(node) is some(links) and links > max(level, 0) {
+  if @depth.get(node) is some(depth) and depth > max(level, 0) {
     @ancestor(@parent[node], level)
   } else {
     node
@@ -125,7 +125,7 @@ pub spec fn Forest.branch_size(self, node: Int) -> Int {
 // `order` has each node that has a depth, once, and the shallower ones come first.
 spec fn is_nearest_first(order: [Int], depth: [Int]) -> Bool {
   (every i, node in order { 0 <= node < depth.size and 0 <= depth[node] <= i })
-    and (every node, links in depth { links < 0 or order.has(node) })
+    and (every node, node_depth in depth { node_depth < 0 or order.has(node) })
     and every i in 0..order.size {
       every j in 0..i { order[j] != order[i] and depth[order[j]] <= depth[order[i]] }
     }
@@ -155,13 +155,14 @@ spec fn is_rooted(graph: Graph, starts: [Int], depth: [Int], parent: [Int]) -> B
   depth.size == graph.neighbors.size
     and parent.size == depth.size
     and (every start in starts { 0 <= start < depth.size })
-    and every node, links in depth {
-      (links == 0) == starts.has(node) and (links <= 0 or graph.has_link(parent[node], node))
+    and every node, node_depth in depth {
+      (node_depth == 0) == starts.has(node)
+        and (node_depth <= 0 or graph.has_link(parent[node], node))
     }
 }
 
-spec fn is_near_all(neighbors: [Int], depth: [Int], links: Int) -> Bool {
+spec fn is_near_all(neighbors: [Int], depth: [Int], node_depth: Int) -> Bool {
   every neighbor in neighbors {
-    0 <= neighbor < depth.size and 0 <= depth[neighbor] <= links + 1
+    0 <= neighbor < depth.size and 0 <= depth[neighbor] <= node_depth + 1
   }
 }

@@ -103,8 +103,8 @@ pub fn Routes.relays(self, is_wanted: [Bool]) -> List<Int> {
   claim every i in 1..result.size { result[i - 1] < result[i] }
 
   var nodes = List<Int>()
-  for node, links in @forest.depth {
-    if links > 0 and not is_wanted[node] { nodes.push(node) }
+  for node, depth in @forest.depth {
+    if depth > 0 and not is_wanted[node] { nodes.push(node) }
   }
 
   nodes
@@ -119,11 +119,11 @@ pub spec fn Routes.delivers(self, graph: Graph, starts: [Int], is_wanted: [Bool]
     and rules.never_repeats(starts, @rounds)
     and rules.keeps_calling(@rounds)
     and (every calls in @rounds { not calls.is_empty() })
-    and every node, links in @forest.depth {
-      (links == 0) == starts.has(node)
-        and (links >= 0) == has_item(starts, @rounds, @rounds.size, node)
-        and (if is_wanted[node] and rules.is_reachable(graph, starts, node) { links >= 0 })
-        and if links > 0 and not is_wanted[node] {
+    and every node, depth in @forest.depth {
+      (depth == 0) == starts.has(node)
+        and (depth >= 0) == has_item(starts, @rounds, @rounds.size, node)
+        and (if is_wanted[node] and rules.is_reachable(graph, starts, node) { depth >= 0 })
+        and if depth > 0 and not is_wanted[node] {
           any calls in @rounds { rules.sends(calls, node) }
         }
     }
@@ -131,8 +131,8 @@ pub spec fn Routes.delivers(self, graph: Graph, starts: [Int], is_wanted: [Bool]
 
 // Whether each link of the forest was one of those calls, and each of its leaves is wanted.
 pub spec fn Routes.is_taken_from(self, rounds: [List<Call>], is_wanted: [Bool]) -> Bool {
-  is_wanted.size == @forest.depth.size and every node, links in @forest.depth {
-    if links > 0 {
+  is_wanted.size == @forest.depth.size and every node, depth in @forest.depth {
+    if depth > 0 {
       has_call(rounds, @forest.parent[node], node)
         and (is_wanted[node] or not @forest.children[node].is_empty())
     }

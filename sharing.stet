@@ -96,7 +96,7 @@ fn soonest_sender(graph: Graph, forest: Forest, shares: [Share], node: Int) -> I
 }
 
 spec fn is_linked_to_parents(graph: Graph, forest: Forest) -> Bool {
-  forest.depth.size == graph.neighbors.size and every node, links in forest.depth {
-    links <= 0 or graph.has_link(node, forest.parent[node])
+  forest.depth.size == graph.neighbors.size and every node, depth in forest.depth {
+    depth <= 0 or graph.has_link(node, forest.parent[node])
   }
 }

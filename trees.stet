@@ -94,8 +94,8 @@ pub spec fn calls_every_child(forest: Forest, rounds: [List<Call>]) -> Bool {
         and forest.parent[call.to] == call.from
     }
   })
-    and every node, links in forest.depth {
-      if links > 0 { rules.has_call(rounds, forest.parent[node], node) }
+    and every node, depth in forest.depth {
+      if depth > 0 { rules.has_call(rounds, forest.parent[node], node) }
     }
 }
 

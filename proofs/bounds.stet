@@ -73,8 +73,8 @@ spec fn Timing.follows(self, forest: Forest, is_marked: [Bool]) -> Bool {
   forest.depth.size == @arrival.size
     and @informer.size == @arrival.size
     and is_marked.size == @arrival.size
-    and every node, links in forest.depth {
-      if links > 0 and is_marked[node] {
+    and every node, depth in forest.depth {
+      if depth > 0 and is_marked[node] {
         0 < @arrival[node] <= @round_count
           and @informer[node] == forest.parent[node]
           and every child in forest.children[node] { is_marked[child] }
@@ -217,8 +217,8 @@ proof fn hears_from_parent(
 }
 
 spec fn Timing.informs_the_leaves(self, kept: Forest) -> Bool {
-  every node, links in kept.depth {
-    if links > 0 and kept.children[node].is_empty() { @informs(node) }
+  every node, depth in kept.depth {
+    if depth > 0 and kept.children[node].is_empty() { @informs(node) }
   }
 }
 
@@ -350,8 +350,8 @@ pub proof fn no_schedule_beats_bottleneck(
   require kept.is_cut_from(forest), kept_branches.knows_needs(kept)
   require is_bottleneck_bound(kept, kept_branches, branches.hangs, rounds)
   require rules.is_feasible(graph, starts, rival)
-  require every node, links in kept.depth {
-    if links > 0 and kept.children[node].is_empty() { has_item(starts, rival, rival.size, node) }
+  require every node, depth in kept.depth {
+    if depth > 0 and kept.children[node].is_empty() { has_item(starts, rival, rival.size, node) }
   }
 
   claim rounds <= rival.size
@@ -362,9 +362,9 @@ pub proof fn no_schedule_beats_bottleneck(
 
   // The rival serves each leaf, and so each node that hangs above one.
   prove timing.informs_the_leaves(kept)
-  prove every node, links in kept.depth {
-    if links > 0 {
-      links <= rival.size
+  prove every node, depth in kept.depth {
+    if depth > 0 {
+      depth <= rival.size
         and if hangs[node] {
           0 < timing.arrival[node] <= timing.round_count
             and timing.informer[node] == kept.parent[node]
@@ -408,9 +408,9 @@ pub proof fn no_schedule_beats_its_forest(
 ) {
   require branches.knows_needs(forest), forest.depth.size == graph.neighbors.size
   require rules.is_feasible(graph, starts, rival), rules.never_repeats(starts, rival)
-  require every node, links in forest.depth {
-    (links == 0) == starts.has(node)
-      and if links > 0 { rules.has_call(rival, forest.parent[node], node) }
+  require every node, depth in forest.depth {
+    (depth == 0) == starts.has(node)
+      and if depth > 0 { rules.has_call(rival, forest.parent[node], node) }
   }
 
   claim every node in forest.order {
@@ -420,8 +420,8 @@ pub proof fn no_schedule_beats_its_forest(
   spec timing = timing_of(graph, starts, rival)
   spec all = forest.depth.map(_ => true)
   timing_fits(graph, starts, rival)
-  prove every node, links in forest.depth {
-    if links > 0 {
+  prove every node, depth in forest.depth {
+    if depth > 0 {
       timing.informs(node) and timing.informer[node] == forest.parent[node]
     }
   } by {

@@ -285,7 +285,7 @@ proof fn moves_do_no_harm(
   } by {
     trees.rounds_fit_a_start(forest, turns, room, arrival, rounds)
     prove every starts: List<Int> {
-      if every node, links in forest.depth { (links == 0) == starts.has(node) } {
+      if every node, depth in forest.depth { (depth == 0) == starts.has(node) } {
         rules.sends_after_receiving(starts, rounds)
           and rules.has_one_call_at_a_time(rounds)
           and rules.never_repeats(starts, rounds)

@@ -9,8 +9,8 @@ spec fn flags(wanted: [Int], is_wanted: [Bool]) -> Bool {
 }
 
 spec fn ends_at_the_wanted(forest: Forest, is_wanted: [Bool]) -> Bool {
-  is_wanted.size == forest.depth.size and every node, links in forest.depth {
-    if links > 0 and forest.children[node].is_empty() { is_wanted[node] }
+  is_wanted.size == forest.depth.size and every node, depth in forest.depth {
+    if depth > 0 and forest.children[node].is_empty() { is_wanted[node] }
   }
 }
 
@@ -26,8 +26,8 @@ proof fn keeps_the_shortest_paths(
   require kept.delivers(graph, starts, is_wanted), kept.is_taken_from(shortest, is_wanted)
   claim kept.forest.is_cut_from(forest)
 
-  prove every node, links in kept.forest.depth {
-    if links >= 0 { links == forest.depth[node] }
+  prove every node, depth in kept.forest.depth {
+    if depth >= 0 { depth == forest.depth[node] }
   } by {
     is_as_deep(forest, kept.forest, node)
   }
@@ -35,8 +35,8 @@ proof fn keeps_the_shortest_paths(
 
 proof fn is_as_deep(forest: Forest, kept: Forest, node: Int) {
   require kept.depth.size == forest.depth.size, 0 <= node < kept.depth.size, kept.depth[node] >= 0
-  require every other, links in kept.depth {
-    if links >= 0 {
+  require every other, depth in kept.depth {
+    if depth >= 0 {
       kept.parent[other] == forest.parent[other] and forest.depth[other] >= 0
     }
   }
@@ -177,8 +177,8 @@ proof fn unreached_are_listed(
   require every node in unreached { 0 <= node < is_wanted.size }
   claim rules.lists_the_unreached(graph, starts, wanted, unreached.filter(node => is_wanted[node]))
 
-  prove every node, links in forest.depth {
-    (links >= 0) == rules.is_reachable(graph, starts, node)
+  prove every node, depth in forest.depth {
+    (depth >= 0) == rules.is_reachable(graph, starts, node)
   } by {
     reaches_the_reachable(graph, starts, forest, node)
   }

@@ -24,8 +24,8 @@ pub proof fn stays_in_forest(
     rules.is_schedule(graph, starts, rounds),
     0 <= done <= rounds.size
   decreases done
-  claim every node, links in forest.depth {
-    if has_item(starts, rounds, done, node) { links >= 0 }
+  claim every node, depth in forest.depth {
+    if has_item(starts, rounds, done, node) { depth >= 0 }
   }
 
   if done > 0 {
@@ -40,13 +40,13 @@ pub proof fn stays_in_forest(
 
 pub proof fn reaches_the_served(graph: Graph, starts: [Int], forest: Forest, rounds: [List<Call>]) {
   require forest.spans(graph, starts), rules.is_schedule(graph, starts, rounds)
-  claim every node, links in forest.depth {
-    (links >= 0) == has_item(starts, rounds, rounds.size, node)
+  claim every node, depth in forest.depth {
+    (depth >= 0) == has_item(starts, rounds, rounds.size, node)
   }
 
   stays_in_forest(graph, starts, forest, rounds, rounds.size)
-  prove every node, links in forest.depth {
-    if links >= 0 { has_item(starts, rounds, rounds.size, node) }
+  prove every node, depth in forest.depth {
+    if depth >= 0 { has_item(starts, rounds, rounds.size, node) }
   } by {
     is_served(graph, starts, forest, rounds, node)
   }
@@ -55,14 +55,14 @@ pub proof fn reaches_the_served(graph: Graph, starts: [Int], forest: Forest, rou
 // The forest's path to a node, which begins at a start.
 pub spec fn Forest.path_to(self, node: Int) -> List<Int> {
   decreases @depth.get(node) else 0
-  claim if @depth.get(node) is some(links) and links >= 0 {
-    result.size == links + 1
-      and result[links] == node
+  claim if @depth.get(node) is some(depth) and depth >= 0 {
+    result.size == depth + 1
+      and result[depth] == node
       and (every i, step in result { 0 <= step < @depth.size and @depth[step] == i })
       and every i in 1..result.size { @parent[result[i]] == result[i - 1] }
   }
 
-  if @depth.get(node) is some(links) and links > 0 {
+  if @depth.get(node) is some(depth) and depth > 0 {
     @path_to(@parent[node]) + [node]
   } else {
     [node]

@@ -78,7 +78,7 @@ pub spec fn is_finished(
 ) -> Bool {
   are_turns(forest, turns)
     and records(forest, turns, arrival, rounds)
-    and every node, links in forest.depth { (links > 0) == (arrival[node] > 0) }
+    and every node, depth in forest.depth { (depth > 0) == (arrival[node] > 0) }
 }
 
 pub proof fn arrivals_are_in_time(
@@ -89,10 +89,10 @@ pub proof fn arrivals_are_in_time(
   rounds: [List<Call>],
 ) {
   require is_finished(forest, turns, arrival, rounds)
-  require every node, links in forest.depth { (links == 0) == starts.has(node) }
+  require every node, depth in forest.depth { (depth == 0) == starts.has(node) }
   claim every done in 0..=rounds.size {
-    every node, links in forest.depth {
-      rules.has_item(starts, rounds, done, node) == (links >= 0 and arrival[node] <= done)
+    every node, depth in forest.depth {
+      rules.has_item(starts, rounds, done, node) == (depth >= 0 and arrival[node] <= done)
     }
   }
 
