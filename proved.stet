@@ -96,10 +96,7 @@ pub proof fn a_tree_gets_the_fewest_rounds(
   }
 
   if Forest.grow(tree, [start]) returns forest and plan.unreached.is_empty() {
-    prove every node, depth in forest.depth { depth >= 0 } by {
-      reaches_the_reachable(tree, [start], forest, node)
-    }
-
+    reaches_the_reachable(tree, [start], forest)
     forest_has_every_link(tree, links, start, forest)
     forest_is_a_tree(tree, [start], forest)
   }

@@ -131,11 +131,7 @@ pub fn plan(graph: Graph, starts: [Int]) -> Plan fails NoSuchNode {
   // The claims show that this can't happen. It's here for a build that skips the proofs.
   if not schedule.is_broadcast(graph, starts, broadcast) { panic("the schedule breaks a rule") }
   proof reaches_the_served(graph, starts, forest, broadcast)
-  prove every node, depth in forest.depth {
-    (depth >= 0) == rules.is_reachable(graph, starts, node)
-  } by {
-    reaches_the_reachable(graph, starts, forest, node)
-  }
+  proof reaches_the_reachable(graph, starts, forest)
 
   by_doubling = bounds.by_doubling(forest, forest.order.size)
   by_bottleneck = bounds.by_bottleneck(forest, branches, branches.hangs)

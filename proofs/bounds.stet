@@ -473,13 +473,12 @@ pub proof fn covers_distance(graph: Graph, starts: [Int], forest: Forest, rounds
   require forest.spans(graph, starts), every node in forest.order { forest.depth[node] <= rounds }
   claim rules.allows_for_distance(graph, starts, rounds)
 
+  reaches_the_reachable(graph, starts, forest)
   prove every node in 0..graph.neighbors.size {
     if rules.is_reachable(graph, starts, node) {
       path = forest.path_to(node)
       rules.is_path(graph, starts, path) and path[path.size - 1] == node and path.size - 1 <= rounds
     }
-  } by {
-    reaches_the_reachable(graph, starts, forest, node)
   }
 }
 
@@ -496,12 +495,7 @@ pub proof fn covers_doubling(
   claim rules.allows_for_doubling(graph, starts, rounds)
 
   spec nodes = range_list(0, graph.neighbors.size)
-  prove every node in nodes {
-    rules.is_reachable(graph, starts, node) == forest.order.has(node)
-  } by {
-    reaches_the_reachable(graph, starts, forest, node)
-  }
-
+  reaches_the_reachable(graph, starts, forest)
   spec reachable = nodes.filter(node => rules.is_reachable(graph, starts, node))
   pigeonhole(reachable, node => node, forest.order)
 
@@ -524,12 +518,7 @@ pub proof fn covers_doubling_to(
   claim rules.allows_for_doubling_to(graph, starts, wanted, rounds)
 
   spec nodes = range_list(0, graph.neighbors.size)
-  prove every node in nodes {
-    rules.is_reachable(graph, starts, node) == forest.order.has(node)
-  } by {
-    reaches_the_reachable(graph, starts, forest, node)
-  }
-
+  reaches_the_reachable(graph, starts, forest)
   spec needy = nodes.filter(
     node => starts.has(node) or (wanted.has(node) and rules.is_reachable(graph, starts, node))
   )

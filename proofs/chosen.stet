@@ -66,9 +66,7 @@ proof fn informs_the_goal(
   claim forest.order.count(node => forest.depth[node] == 0 or is_wanted[node])
     <= forest.order.count(node => rules.has_item(starts, rival, rival.size, node))
 
-  prove every node in forest.order { rules.is_reachable(graph, starts, node) } by {
-    reaches_the_reachable(graph, starts, forest, node)
-  }
+  reaches_the_reachable(graph, starts, forest)
 }
 
 proof fn nothing_beats_the_bound(
@@ -174,27 +172,19 @@ proof fn unreached_are_listed(
       unreached.has(node) == (0 <= node < forest.depth.size and forest.depth[node] < 0)
     }
 
+  // This follows from the line above. The prover sees that in the package's own folder, but not in
+  // a caller's release.
   require every node in unreached { 0 <= node < is_wanted.size }
   claim rules.lists_the_unreached(graph, starts, wanted, unreached.filter(node => is_wanted[node]))
 
-  prove every node, depth in forest.depth {
-    (depth >= 0) == rules.is_reachable(graph, starts, node)
-  } by {
-    reaches_the_reachable(graph, starts, forest, node)
-  }
+  reaches_the_reachable(graph, starts, forest)
 }
 
 proof fn everyone_includes_the_wanted(graph: Graph, starts: [Int], wanted: [Int]) {
   claim every rounds: List<List<Call>> {
     if rules.is_schedule(graph, starts, rounds) { rules.serves(graph, starts, wanted, rounds) }
   } by {
-    prove every node in wanted {
-      if rules.is_reachable(graph, starts, node) {
-        rules.has_item(starts, rounds, rounds.size, node)
-      }
-    } by {
-      serves_the_reachable(graph, starts, rounds, node)
-    }
+    serves_the_reachable(graph, starts, rounds)
   }
 }
 

@@ -77,17 +77,19 @@ proof fn path_stays_in_forest(graph: Graph, starts: [Int], forest: Forest, path:
   claim every node in path { 0 <= node < forest.depth.size and forest.depth[node] >= 0 }
 }
 
-pub proof fn reaches_the_reachable(graph: Graph, starts: [Int], forest: Forest, node: Int) {
-  require forest.spans(graph, starts), 0 <= node < forest.depth.size
-  claim (forest.depth[node] >= 0) == rules.is_reachable(graph, starts, node)
-
-  if forest.depth[node] >= 0 {
-    prove rules.is_path(graph, starts, forest.path_to(node))
-  } else {
-    prove every path: List<Int> {
-      if rules.is_path(graph, starts, path) { path[path.size - 1] != node }
-    } by {
-      path_stays_in_forest(graph, starts, forest, path)
+pub proof fn reaches_the_reachable(graph: Graph, starts: [Int], forest: Forest) {
+  require forest.spans(graph, starts)
+  claim every node, depth in forest.depth {
+    (depth >= 0) == rules.is_reachable(graph, starts, node)
+  } by {
+    if depth >= 0 {
+      prove rules.is_path(graph, starts, forest.path_to(node))
+    } else {
+      prove every path: List<Int> {
+        if rules.is_path(graph, starts, path) { path[path.size - 1] != node }
+      } by {
+        path_stays_in_forest(graph, starts, forest, path)
+      }
     }
   }
 }

@@ -181,12 +181,7 @@ proof fn routes_deliver(
     prove has_call(rounds, call.from, call.to)
   }
 
-  prove every node in 0..graph.neighbors.size {
-    if rules.is_reachable(graph, starts, node) { has_item(starts, rounds, rounds.size, node) }
-  } by {
-    serves_the_reachable(graph, starts, rounds, node)
-  }
-
+  serves_the_reachable(graph, starts, rounds)
   prove every node, depth in forest.depth {
     if depth > 0 and not is_wanted[node] {
       any calls in routes.rounds { rules.sends(calls, node) }
@@ -196,9 +191,11 @@ proof fn routes_deliver(
   }
 }
 
-pub proof fn serves_the_reachable(graph: Graph, starts: [Int], rounds: [List<Call>], node: Int) {
+pub proof fn serves_the_reachable(graph: Graph, starts: [Int], rounds: [List<Call>]) {
   require rules.leaves_nobody_out(graph, starts, rounds)
-  claim if rules.is_reachable(graph, starts, node) { has_item(starts, rounds, rounds.size, node) }
+  claim every node: Int {
+    if rules.is_reachable(graph, starts, node) { has_item(starts, rounds, rounds.size, node) }
+  }
 
   prove every path: List<Int> {
     if rules.is_path(graph, starts, path) {
