@@ -189,6 +189,6 @@ pub spec fn is_useful_bound(graph: Graph, starts: [Int], wanted: [Int], bound: I
     if rules.serves(graph, starts, wanted, rival) { rival.size >= bound }
   })
     and bound >= 0
-    and rules.allows_for_distance_to(graph, starts, wanted, bound)
-    and rules.allows_for_doubling_to(graph, starts, wanted, bound)
+    and rules.allows_for_distance(graph, starts, wanted, bound)
+    and rules.allows_for_doubling(graph, starts, wanted, bound)
 }

@@ -116,9 +116,12 @@ pub spec fn is_reachable(graph: Graph, starts: [Int], node: Int) -> Bool {
   any path: List<Int> { is_path(graph, starts, path) and path[path.size - 1] == node }
 }
 
-// Whether each node that can be reached has a path of no more than that many links.
-pub spec fn allows_for_distance(graph: Graph, starts: [Int], rounds: Int) -> Bool {
-  every node in 0..graph.neighbors.size {
+// The nodes that are wanted in a plan for everyone.
+pub spec fn all_nodes(graph: Graph) -> List<Int> { range_list(0, graph.neighbors.size) }
+
+// Whether each wanted node that can be reached has a path of no more than that many links.
+pub spec fn allows_for_distance(graph: Graph, starts: [Int], wanted: [Int], rounds: Int) -> Bool {
+  every node in wanted {
     if is_reachable(graph, starts, node) {
       any path: List<Int> {
         is_path(graph, starts, path) and path[path.size - 1] == node and path.size - 1 <= rounds
@@ -131,11 +134,12 @@ pub spec fn doubled(count: Int, times: Int) -> Int {
   if times <= 0 { count } else { 2 * doubled(count, times - 1) }
 }
 
-// Whether the starts, doubled that many times, are as many as the nodes that can be reached.
-pub spec fn allows_for_doubling(graph: Graph, starts: [Int], rounds: Int) -> Bool {
-  nodes = range_list(0, graph.neighbors.size)
-  doubled(nodes.count(node => starts.has(node)), rounds)
-    >= nodes.count(node => is_reachable(graph, starts, node))
+// Whether the starts, doubled that many times, are as many as the nodes that must end up with it.
+pub spec fn allows_for_doubling(graph: Graph, starts: [Int], wanted: [Int], rounds: Int) -> Bool {
+  nodes = all_nodes(graph)
+  doubled(nodes.count(node => starts.has(node)), rounds) >= nodes.count(
+    node => starts.has(node) or (wanted.has(node) and is_reachable(graph, starts, node))
+  )
 }
 
 // Whether these are three or more different nodes, linked in a ring.
@@ -253,35 +257,6 @@ pub spec fn lists_the_unreached(
 
 pub spec fn is_rising(nodes: [Int]) -> Bool {
   every i in 1..nodes.size { nodes[i - 1] < nodes[i] }
-}
-
-// Whether each wanted node that can be reached has a path of no more than that many links.
-pub spec fn allows_for_distance_to(
-  graph: Graph,
-  starts: [Int],
-  wanted: [Int],
-  rounds: Int,
-) -> Bool {
-  every node in wanted {
-    if is_reachable(graph, starts, node) {
-      any path: List<Int> {
-        is_path(graph, starts, path) and path[path.size - 1] == node and path.size - 1 <= rounds
-      }
-    }
-  }
-}
-
-// Whether the starts, doubled that many times, are as many as the nodes that must end up with it.
-pub spec fn allows_for_doubling_to(
-  graph: Graph,
-  starts: [Int],
-  wanted: [Int],
-  rounds: Int,
-) -> Bool {
-  nodes = range_list(0, graph.neighbors.size)
-  doubled(nodes.count(node => starts.has(node)), rounds) >= nodes.count(
-    node => starts.has(node) or (wanted.has(node) and is_reachable(graph, starts, node))
-  )
 }
 
 // A canary

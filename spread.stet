@@ -47,6 +47,8 @@ pub data ChosenPlan {
 
 // Plans how to spread an item from `starts`, the nodes that have it, to all that they can reach.
 pub fn plan(graph: Graph, starts: [Int]) -> Plan fails NoSuchNode {
+  spec all_nodes = rules.all_nodes(graph)
+
   claim never panics
   claim terminates
   claim succeeds == every start in starts { graph.has_node(start) }
@@ -88,8 +90,8 @@ pub fn plan(graph: Graph, starts: [Int]) -> Plan fails NoSuchNode {
   // A bound of 0 would meet that claim, so this one says that it's of some use.
   claim if succeeds {
     result.lower_bound >= 0
-      and rules.allows_for_distance(graph, starts, result.lower_bound)
-      and rules.allows_for_doubling(graph, starts, result.lower_bound)
+      and rules.allows_for_distance(graph, starts, all_nodes, result.lower_bound)
+      and rules.allows_for_doubling(graph, starts, all_nodes, result.lower_bound)
   }
 
   // So on a tree, no schedule uses fewer rounds.
@@ -136,8 +138,8 @@ pub fn plan(graph: Graph, starts: [Int]) -> Plan fails NoSuchNode {
   by_doubling = bounds.by_doubling(forest, forest.order.size)
   by_bottleneck = bounds.by_bottleneck(forest, branches, branches.hangs)
   lower_bound = max(by_doubling, by_bottleneck)
-  proof bounds.covers_distance(graph, starts, forest, lower_bound)
-  proof bounds.covers_doubling(graph, starts, forest, by_doubling, lower_bound)
+  proof bounds.covers_distance(graph, starts, all_nodes, forest, lower_bound)
+  proof bounds.covers_doubling(graph, starts, all_nodes, forest, by_doubling, lower_bound)
   prove every rival: List<List<Call>> {
     if rules.is_schedule(graph, starts, rival) { rival.size >= lower_bound }
   } by {
@@ -228,8 +230,8 @@ pub fn plan_for(
 
   claim if succeeds {
     result.lower_bound >= 0
-      and rules.allows_for_distance_to(spec_open, spec_sources, spec_targets, result.lower_bound)
-      and rules.allows_for_doubling_to(spec_open, spec_sources, spec_targets, result.lower_bound)
+      and rules.allows_for_distance(spec_open, spec_sources, spec_targets, result.lower_bound)
+      and rules.allows_for_doubling(spec_open, spec_sources, spec_targets, result.lower_bound)
   }
 
   // With several starts, a canary may cost a round even if each has a tree of its own.

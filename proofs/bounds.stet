@@ -469,12 +469,21 @@ pub proof fn is_exact_on_trees(forest: Forest, branches: Branches, hangs: [Bool]
 
 // What the bounds allow for
 
-pub proof fn covers_distance(graph: Graph, starts: [Int], forest: Forest, rounds: Int) {
-  require forest.spans(graph, starts), every node in forest.order { forest.depth[node] <= rounds }
-  claim rules.allows_for_distance(graph, starts, rounds)
+pub proof fn covers_distance(
+  graph: Graph,
+  starts: [Int],
+  wanted: [Int],
+  forest: Forest,
+  rounds: Int,
+) {
+  require forest.spans(graph, starts)
+  require every node in wanted { graph.has_node(node) and forest.depth[node] <= rounds }
+  claim rules.allows_for_distance(graph, starts, wanted, rounds)
 
   reaches_the_reachable(graph, starts, forest)
-  prove every node in 0..graph.neighbors.size {
+
+  // The forest's own path is short enough.
+  prove every node in wanted {
     if rules.is_reachable(graph, starts, node) {
       path = forest.path_to(node)
       rules.is_path(graph, starts, path) and path[path.size - 1] == node and path.size - 1 <= rounds
@@ -485,37 +494,15 @@ pub proof fn covers_distance(graph: Graph, starts: [Int], forest: Forest, rounds
 pub proof fn covers_doubling(
   graph: Graph,
   starts: [Int],
-  forest: Forest,
-  enough: Int,
-  rounds: Int,
-) {
-  require forest.spans(graph, starts),
-    0 <= enough <= rounds,
-    most_informed_after(forest, enough) >= forest.order.size
-  claim rules.allows_for_doubling(graph, starts, rounds)
-
-  spec nodes = range_list(0, graph.neighbors.size)
-  reaches_the_reachable(graph, starts, forest)
-  spec reachable = nodes.filter(node => rules.is_reachable(graph, starts, node))
-  pigeonhole(reachable, node => node, forest.order)
-
-  starts_double(graph, starts, forest, enough, rounds)
-}
-
-pub proof fn covers_doubling_to(
-  graph: Graph,
-  starts: [Int],
   wanted: [Int],
   forest: Forest,
-  goal: Int,
   enough: Int,
   rounds: Int,
 ) {
-  require forest.spans(graph, starts),
-    0 <= enough <= rounds,
-    most_informed_after(forest, enough) >= goal
-  require goal == forest.order.count(node => starts.has(node) or wanted.has(node))
-  claim rules.allows_for_doubling_to(graph, starts, wanted, rounds)
+  require forest.spans(graph, starts), 0 <= enough <= rounds
+  require most_informed_after(forest, enough)
+    >= forest.order.count(node => starts.has(node) or wanted.has(node))
+  claim rules.allows_for_doubling(graph, starts, wanted, rounds)
 
   spec nodes = range_list(0, graph.neighbors.size)
   reaches_the_reachable(graph, starts, forest)

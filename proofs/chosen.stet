@@ -121,22 +121,17 @@ proof fn bound_is_of_use(
       and bounds.leaves_time_for(kept.forest, kept.branches, branches.hangs, node, rounds)
   }
 
-  claim rules.allows_for_distance_to(graph, starts, wanted, rounds)
-  claim rules.allows_for_doubling_to(graph, starts, wanted, rounds)
+  claim rules.allows_for_distance(graph, starts, wanted, rounds)
+  claim rules.allows_for_doubling(graph, starts, wanted, rounds)
   claim if branches.all_hang(forest) { kept.rounds.size <= rounds } by {
     prove every node in kept.forest.order { forest.order.has(node) }
     bounds.is_exact_on_trees(kept.forest, kept.branches, branches.hangs, rounds)
   }
 
-  bounds.covers_doubling_to(graph, starts, wanted, forest, goal, by_doubling, rounds)
-  prove every node in wanted {
-    if rules.is_reachable(graph, starts, node) {
-      path = forest.path_to(node)
-      rules.is_path(graph, starts, path) and path[path.size - 1] == node and path.size - 1 <= rounds
-    }
-  } by {
-    prove kept.forest.order.has(node) and 0 <= forest.depth[node] <= rounds
-  }
+  bounds.covers_doubling(graph, starts, wanted, forest, by_doubling, rounds)
+  reaches_the_reachable(graph, starts, forest)
+  prove every node in wanted { forest.depth[node] < 0 or kept.forest.order.has(node) }
+  bounds.covers_distance(graph, starts, wanted, forest, rounds)
 }
 
 proof fn delivery_keeps_the_rules(
