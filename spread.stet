@@ -287,6 +287,7 @@ pub fn plan_for(
     draft.routes.rounds
   }
 
+  // The calls only use the links of `open`, so they keep off the barred nodes.
   prove rules.keeps_off(barred, broadcast) and rules.follows_links(graph, broadcast)
   prove every relay in relays { not barred.has(relay) and not sources.has(relay) }
 

@@ -458,9 +458,7 @@ pub proof fn is_exact_on_trees(forest: Forest, branches: Branches, hangs: [Bool]
   require every node in forest.order { forest.is_start(node) or hangs[node] }
   require rounds >= 0,
     every node in forest.order { leaves_time_for(forest, branches, hangs, node, rounds) }
-  claim every node in forest.order { branches.need[node] <= rounds }
-
-  prove every node in forest.order { branches.need[node] <= rounds } by {
+  claim every node in forest.order { branches.need[node] <= rounds } by {
     prove every child in branches.longest_first[node] {
       forest.depth[child] > 0 and forest.order.has(child) and hangs[child]
     }

@@ -130,6 +130,8 @@ proof fn bound_is_of_use(
 
   bounds.covers_doubling(graph, starts, wanted, forest, by_doubling, rounds)
   reaches_the_reachable(graph, starts, forest)
+
+  // So the bound, which covers the depth of each node that's kept, covers each wanted node's.
   prove every node in wanted { forest.depth[node] < 0 or kept.forest.order.has(node) }
   bounds.covers_distance(graph, starts, wanted, forest, rounds)
 }
@@ -193,6 +195,9 @@ pub proof fn same_calls_serve_without_waste(
 ) {
   require serves_without_waste(graph, starts, wanted, usual, relays),
     rules.has_same_calls(moved, usual)
+
+  // These are what `canaries.keeps_time` says. They're spelled out because a caller's release
+  // can't draw them from it here.
   require rules.sends_after_receiving(starts, moved), rules.has_one_call_at_a_time(moved)
   require rules.never_repeats(starts, moved), rules.keeps_calling(moved)
   require every calls in moved { not calls.is_empty() }

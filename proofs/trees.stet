@@ -39,12 +39,8 @@ proof fn branch_hangs(graph: Graph, starts: [Int], forest: Forest, branches: Bra
 pub proof fn tree_is_recognized(graph: Graph, starts: [Int], forest: Forest, branches: Branches) {
   require forest.spans(graph, starts), branches.measures(graph, forest)
   require rules.is_tree(graph, starts)
-  claim every node in forest.order { forest.is_start(node) or branches.hangs[node] }
-
-  prove every node in forest.order {
-    if forest.depth[node] > 0 { branches.hangs[node] }
-  } by {
-    branch_hangs(graph, starts, forest, branches, node)
+  claim every node in forest.order { forest.is_start(node) or branches.hangs[node] } by {
+    if forest.depth[node] > 0 { branch_hangs(graph, starts, forest, branches, node) }
   }
 }
 
