@@ -13,7 +13,7 @@ const draws = 200
 // Work that grows with the square could make the large network 256 times slower.
 const slowdown_limit = 8
 
-data TooSlow { seed: Int }
+data GrowsTooFast { seed: Int }
 
 // A rack. Its first few nodes are the hubs, which it shares with the rest of its network, and the
 // nodes with even numbers are starts.
@@ -77,6 +77,6 @@ fn main() {
     design = draw_design(u64(seed))
 
     // A busy machine can hold up any one run, so it has to be slow three times.
-    if [1, 2, 3].all(_ => design.is_slow_when_large()) { fail TooSlow { seed } }
+    if [1, 2, 3].all(_ => design.is_slow_when_large()) { fail GrowsTooFast { seed } }
   }
 }

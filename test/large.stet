@@ -1,33 +1,19 @@
 // Plans for large graphs of many shapes. Some take about as many rounds as they have nodes, so
 // this would run for hours if a round did work for every node that's waiting.
 
-import random
 import spread { Graph }
+import ./large_shared { WrongPlan, link_each, node_count, random_tree_and_mesh, timed }
 
-const node_count = 1_000_000
-
-// This is about ten times what the slowest shape takes, to allow for a slow or busy machine.
 const time_limit = 60s
-
-data WrongPlan { shape: Text }
-data TooSlow { shape: Text }
 
 // A plan that breaks a rule panics. `fewest` is the fewest rounds possible, where that's known.
 fn try_shape(shape: Str, nodes: Size, links: [(Int, Int)], fewest: Int?, starts: [Int] = [0]) {
-  began = Clock.monotonic()
-  plan = spread.plan(Graph.new(nodes, links), starts)
+  (plan, took) = timed(shape, time_limit, () => spread.plan(Graph.new(nodes, links), starts))
   rounds = plan.broadcast.size
-  took = Clock.monotonic() - began
   Console.print("{shape}: {rounds} rounds, lower bound {plan.lower_bound}, in {took.ms()} ms")
 
   if not plan.unreached.is_empty() or rounds < plan.lower_bound { fail WrongPlan { shape } }
   if fewest is some(count) and rounds != count { fail WrongPlan { shape } }
-  if took > time_limit { fail TooSlow { shape } }
-}
-
-// Links each node but 0 to the one that `other` picks for it.
-fn link_each(other: fn(Int) -> Int) -> List<(Int, Int)> {
-  List.filled_by(node_count - 1, i => (i + 1, other(i + 1)))
 }
 
 fn grid(side: Size) -> List<(Int, Int)> {
@@ -65,21 +51,19 @@ fn try_racks_with_hubs() {
 }
 
 fn main() {
-  path = link_each(node => node - 1)
-  star = link_each(_ => 0)
+  path = link_each(1, node => node - 1)
+  star = link_each(1, _ => 0)
   try_shape("path", node_count, path, node_count - 1)
   try_shape("star", node_count, star, node_count - 1)
   try_shape("ring", node_count, path + [(0, node_count - 1)], node_count / 2)
   try_shape("star with a triangle", node_count, star + [(1, 2)], node_count - 2)
-  try_shape("two hubs", node_count, star + link_each(_ => 1), node_count / 2)
+  try_shape("two hubs", node_count, star + link_each(1, _ => 1), node_count / 2)
   try_shape("fan", node_count, star + path, none)
   try_shape("grid", 1000 * 1000, grid(1000), 2 * 999)
   try_shape("complete", 2000, complete(2000), 11)
   try_racks_with_hubs()
 
-  var rng = random.new(1)
-  tree = link_each(node => rng.below(node))
-  mesh = tree + link_each(_ => rng.below(node_count)) + link_each(_ => rng.below(node_count))
+  (tree, mesh) = random_tree_and_mesh()
   try_shape("random tree", node_count, tree, none)
   try_shape("random mesh", node_count, mesh, none)
 

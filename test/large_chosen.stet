@@ -1,15 +1,12 @@
 // Plans for chosen nodes on large graphs, first with few of the hosts wanted and then with most.
 
-import random
 import spread { Graph }
+import ./large_shared {
+  WrongPlan, first_leaf_host, hosts_per_leaf, leaf_and_spine_links, leaf_count, link_each,
+  node_count, random_tree_and_mesh, spine_count, timed,
+}
 
-const node_count = 1_000_000
-
-// This is about ten times what the slowest shape takes, to allow for a slow or busy machine.
 const time_limit = 100s
-
-data WrongPlan { shape: Text }
-data TooSlow { shape: Text }
 
 // The last node is the start, and the hosts are the nodes from `first_host` on. Of those, one in a
 // thousand is barred. `most_rounds` is given the number of hosts to serve, and the lower bound.
@@ -18,9 +15,8 @@ fn try_shape(shape: Str, links: [(Int, Int)], first_host: Size, most_rounds: fn(
   hosts = List.filled_by(node_count - 1 - first_host, i => first_host + i)
   barred = hosts.filter(host => host % 1000 == 500)
   for wanted in [hosts.filter(host => host % 9973 == 0), hosts.filter(host => host % 10 != 1)] {
-    began = Clock.monotonic()
-    plan = spread.plan_for(graph, [node_count - 1], wanted, barred)
-    took = Clock.monotonic() - began
+    (plan, took) =
+      timed(shape, time_limit, () => spread.plan_for(graph, [node_count - 1], wanted, barred))
     rounds = plan.broadcast.size
     Console.print("{shape}, {wanted.size} wanted: {rounds} rounds, in {took.ms()} ms")
 
@@ -29,21 +25,13 @@ fn try_shape(shape: Str, links: [(Int, Int)], first_host: Size, most_rounds: fn(
         or not plan.lower_bound <= rounds <= most_rounds(served, plan.lower_bound) {
       fail WrongPlan { shape }
     }
-
-    if took > time_limit { fail TooSlow { shape } }
   }
 }
 
-// Links each node from `first` on to the one that `other` picks for it.
-fn link_each(first: Size, other: fn(Int) -> Int) -> List<(Int, Int)> {
-  List.filled_by(node_count - first, i => (first + i, other(first + i)))
-}
-
-// The spines are 0 to 15, and the next 20,000 nodes are the leaves, with 49 hosts or fewer each.
-fn try_leaf_and_spine() {
-  uplinks = List.filled_by(16 * 20_000, i => (i % 16, 16 + i / 16))
-  links = uplinks + link_each(20_016, host => 16 + (host - 20_016) / 49)
-  try_shape("leaf and spine", links, 20_016, (served, _) => min(served, 20_000) / 16 + 49 + 8)
+// The spines share the leaves, and the last leaf then calls its hosts. Eight more rounds allow for
+// reaching the spines, and for shares that aren't quite even.
+fn most_rounds_with_spines(served: Int) -> Int {
+  min(served, leaf_count) / spine_count + hosts_per_leaf + 8
 }
 
 fn main() {
@@ -54,12 +42,14 @@ fn main() {
 
   two_hubs = link_each(2, _ => 0) + link_each(2, _ => 1)
   try_shape("two hubs", two_hubs, 2, (served, _) => served / 2 + 2)
-  try_leaf_and_spine()
+  try_shape(
+    "leaf and spine",
+    leaf_and_spine_links(),
+    first_leaf_host,
+    (served, _) => most_rounds_with_spines(served),
+  )
 
-  var rng = random.new(1)
-  tree = link_each(1, node => rng.below(node))
+  (tree, mesh) = random_tree_and_mesh()
   try_shape("random tree", tree, half, (_, bound) => bound)
-
-  mesh = tree + link_each(1, _ => rng.below(node_count)) + link_each(1, _ => rng.below(node_count))
   try_shape("random mesh", mesh, half / 100, (_, bound) => 2 * bound)
 }
