@@ -23,5 +23,6 @@ Of the package:
 - A link or a starting node that's given twice counts once, and a link from a node to itself is ignored. None of these stops a graph from being a tree. A graph's `neighbors` field does list a link as often as it was given.
 - With no starting node, or no wanted node to serve, a plan has no rounds and its lower bound is 0.
 - A node that has several nearest neighbors joins the branch of the one that's found first, in the order that the starting nodes and the links were given.
+- Of the three plans that `plan_for` tries, it keeps the one with the fewest rounds, and then the fewest relays. It tries no more once one meets the lower bound.
 - If several nodes aren't in the graph, the refusal names the first such starting node, or else the lowest of the wanted nodes, the barred nodes and the canary.
 - Where putting the canary's calls first would break rule 4 or 5, each sender on its route in turn, from the starting node on, moves the call as far ahead as those rules allow. Rule 4 doesn't hold a canary back when there are several starting nodes, even if each has a tree of its own.

@@ -1,7 +1,16 @@
 # spread
-Schedules who passes an item to whom when each node can call only one neighbor in a round, as when a file is copied across a cluster. You give it a graph and the nodes that start with the item. It gives you the calls by round, a lower bound on the rounds, and the schedule in reverse for gathering results. It can plan for everyone, or [for chosen nodes](#sending-to-chosen-nodes), one of which may be [served early](#serving-a-canary-early).
+This Stet package plans how to pass an item through a network when each node can call only one neighbor in a round. Copying a file across a cluster is the usual case, since it goes fastest when every host that has the file helps. You give the package a graph and the nodes that start with the item, and it tells you who calls whom in each round. It only makes the plan, so sending the item is up to your program.
 
-Add it with `stet add DIR local/spread`, where DIR is this folder.
+## Planning for everyone
+Make a program and add the package to it, where DIR is the path of this folder:
+
+```sh
+stet new app tool empty
+cd app
+stet add DIR local/spread
+```
+
+Put this in src/main.stet, and run it with `stet run`.
 
 ```stet
 import local/spread
@@ -26,19 +35,21 @@ round 3: 3 calls 4
 at least 3 rounds, 0 nodes out of reach
 ```
 
-`stet run demo/main.stet` runs a longer example, whose hosts have names.
+Links work both ways. If you name a node that isn't in the graph, `Graph.new` and both planning functions fail with `NoSuchNode`. The same input always gives the same plan, which has these fields:
 
-| A plan's field | What it holds |
+| Field | What it holds |
 |-|-|
-| `broadcast` | The calls that spread the item, by round. Those in one round happen at the same time. |
-| `gather` | The same calls backward. Each sender passes on its own result and all that it has been sent, so every result ends at the starting node that its item came from. |
+| `broadcast` | It has the calls that spread the item, by round. Those in one round happen at the same time. |
+| `gather` | It has the same calls backward, for collecting results. Each sender passes on its own result and all that it has been sent, so every result ends at the starting node that its item came from. |
 | `lower_bound` | No schedule has fewer rounds. If `broadcast` has this many, it's the best possible. |
-| `unreached` | The nodes that no starting node can reach. They're in no call. |
+| `unreached` | It lists the nodes that no starting node can reach. They're in no call, and aren't an error. |
 
-Links work both ways. `Graph.new` and `plan` fail with `NoSuchNode` if you name a node that isn't in the graph.
+On a tree with one starting node, each node serves the branch that needs longest first, which takes the fewest rounds possible. On other graphs, each round has as many calls as it can, and favors the receivers that have most beyond them.
+
+In this folder, `stet run demo/main.stet` runs a longer example, whose hosts have names.
 
 ## Sending to chosen nodes
-`plan_for` takes the wanted nodes too, and any that are barred. A barred node is in no call, even if it's a starting node or is wanted. Any other node may serve as a relay, and only gets a copy if it passes it on.
+`plan_for` also takes the nodes that want the item, and any that are barred. A barred node is in no call, even if it's a starting node or is wanted. Any other node may serve as a relay, and only gets a copy if it passes it on.
 
 ```stet
 import local/spread
@@ -62,19 +73,15 @@ round 3: 4 calls 3
 delete the copies on [4, 5], and [1] didn't get one
 ```
 
-It returns a `ChosenPlan`, which has `broadcast` and `gather` as above, relays included, and:
+Either list may be empty, and `barred` may be left out. Their order and any repeats change nothing. The result is a `ChosenPlan`, which has `broadcast` and `gather` as above, relays included, and these fields:
 
 | Field | What it holds |
 |-|-|
 | `lower_bound` | No schedule serves the wanted nodes in fewer rounds, by any relays that aren't barred. |
-| `relays` | The nodes that are only sent the item to pass it on, by rising number. A starting node is never one. |
-| `unreached` | The wanted nodes that are barred, or that no starting node can reach, by rising number. |
+| `relays` | It lists the nodes that are only sent the item to pass it on, by rising number. A starting node is never one. |
+| `unreached` | It lists the wanted nodes that are barred, or that no starting node can reach, by rising number. |
 
-Either list may be empty, and `barred` may be left out. Their order and any repeats change nothing. A node that isn't in the graph is refused with `NoSuchNode`.
-
-On a tree with one starting node, the plan has the fewest rounds. Elsewhere it's the best of three: along shortest paths, with relays that stand side by side sharing the work, and the plan for everyone with its needless calls left out. So it may not be the best possible, but never has more rounds than `plan` would without the barred nodes. It doesn't seek the fewest relays, and on a large grid it can use hundreds for each wanted node.
-
-A million nodes take under a second on a tree, about 2 seconds on a leaf-and-spine network, and 7 to 15 on a random graph with three million links, depending on the machine, whether few or most are wanted.
+On a tree with one starting node, this plan has the fewest rounds too. Elsewhere it's the best of three plans. One follows shortest paths, one shares the work among relays that stand side by side, and one is the plan for everyone without its needless calls. So it never has more rounds than `plan` would without the barred nodes.
 
 ## Serving a canary early
 Give `plan_for` a `canary` to have one node get the item early, such as the host that tries a release while the copying goes on.
@@ -101,20 +108,25 @@ round 3: 2 calls 5
 round 4: 1 calls 4
 ```
 
-The canary counts as wanted, whether or not it's in that list. Who calls whom is the same as if it were an ordinary wanted node, so its route needn't be the shortest. Each sender on that route makes the call that leads to the canary first, and all other calls keep their order. A canary that's barred, out of reach or a starting node moves no call.
+The canary counts as wanted, whether or not it's in that list. Each sender on its route makes the call that leads to it first, and all other calls keep their order. That can make the plan one round longer. A canary that's barred, out of reach or a starting node moves no call.
 
-That can make the plan one round longer, but **the promises above come first**: a tree with one starting node still gets the fewest rounds, and no plan has more than `plan` would without the barred nodes. Where going first would break one of those, each call on the route moves only as far ahead as they allow, which may be not at all.
+## What to watch for
+- **With cycles or several starting nodes, a plan may be much longer than the best,** which is NP-hard to find in general. An extra node or link, such as a switch that reaches every host, may even cost rounds. `lower_bound` may also be far below the best, as when two hubs share all their neighbors.
+- **A numbering can be unlucky.** Where nodes tie, the package chooses as if they had been numbered at random. So numbering your machines in regular blocks or steps does about as well as numbering them at random, but no better.
+- **Many nodes may get a copy that they don't want.** `plan_for` doesn't seek the fewest relays, and on a large grid it can use hundreds for each wanted node.
+- **A canary may gain nothing.** Who calls whom is the same as if it were an ordinary wanted node, so its route needn't be the shortest. Its calls also move only as far ahead as two promises allow: a tree with one starting node gets the fewest rounds, and no plan has more than `plan` would without the barred nodes. So a canary can wait many rounds to save the plan one.
+- **A program that says `must terminate` or `must not panic` is refused a release,** because those lines don't accept the package's claims. Instead, write `claim terminates` and `claim never panics` in your own function that calls the package. A release proves those from the package's claims, which can take a minute the first time.
 
-With a canary, a million nodes take about a second on a tree, 2 to 3 on a leaf-and-spine network, and 8 to 15 on a random graph with three million links.
+## How long planning takes
+These times are for a million nodes. They were measured by hand, and depend on the machine.
 
-## How good the schedule for everyone is
-On a tree with one starting node it's the best possible: each node serves the branch that needs longest first. With cycles or several starting nodes it may not be the best, which in general is NP-hard to find. Each round then has as many calls as it can, and favors the receivers that have most beyond them.
+| The network | `plan` | `plan_for`, with or without a canary |
+|-|-|-|
+| A tree with one starting node | under 1 second | up to about 1 second |
+| Leaves and spines | about 1 second | 1 to 3 seconds |
+| A random graph with three million links | 3 to 4 seconds | 6 to 15 seconds |
 
-Where nodes tie, as on the rim of a wheel, both kinds of plan choose as if the nodes had been numbered at random, though the same input always gives the same plan. So numbering your machines in regular blocks or steps does about as well as numbering them at random. That's only tested, on the networks listed below. It isn't promised that no numbering is ever unlucky, or that a plan is near the best.
-
-The lower bound allows for doubling, for distance, and for trees that only one node can serve. It can be far below the best schedule, as when two hubs share all their neighbors.
-
-Planning for a million nodes takes under a second on a tree or a grid with one starting node. It takes about 4 seconds on a random graph with three million links, and up to about 6 on such a graph or a grid when half the nodes start with the item. More links take longer, such as 18 seconds for 21 million.
+With half the nodes as starting nodes, `plan` takes up to about 6 seconds on a grid or that random graph. More links take longer, such as 18 seconds for 21 million.
 
 ## What's proved
 These hold for every graph and every list of nodes. For `plan_for`, the barred nodes and their links count as not being there, and a canary counts as wanted.
@@ -149,21 +161,14 @@ Of a canary, compared with the plan in which it's an ordinary wanted node:
 
 The claims are on `plan`, `plan_for` and `Graph.new`, and in proved.stet. The words that they use are defined in rules.stet, and urgency in forest.stet and branches.stet.
 
-**Where the proofs stop.** With cycles or several starting nodes, a plan may be much longer than the best, and `lower_bound` much lower. The proofs suppose that memory doesn't run out, and say nothing of how long planning takes. They rely on the standard library's claims, which aren't all proved, such as that a sort asks for the keys of its own items alone.
+The proofs suppose that memory doesn't run out. They rely on the standard library's claims, which aren't all proved, such as that a sort asks for the keys of its own items alone.
 
-**Also checked on every call.** `plan` checks the rules on sending and receiving before it returns, and would panic if one were broken. It's proved that the check accepts just the schedules that keep them, and that it always passes.
+`plan` also checks the rules on sending and receiving on every call, and would panic if one were broken. It's proved that the check accepts just the schedules that keep them, and that it always passes.
 
-**Only tested.**
-- Which shortest paths are used to measure urgency, and that repeating a link or a starting node doesn't change the plan, on drawn graphs of up to 300 nodes. The same graphs are used to compare each round with a plain version, and smaller ones with a search of every schedule.
-- That the lower bound allows for a hub on a graph that isn't a tree, on one example.
-- That complete graphs, rings, grids and hypercubes get the fewest rounds, on one example each.
-- That orderly numbers do about as well as random ones, on two kinds of network. Both are also drawn in other sizes, with numbers that go in steps of any size or at random.
-  - K hubs share P sites, each of which has a router for each hub and a server behind them. K is 2, 3, 4 or 8, P is anything from 8 to 1,000, and the routers are numbered hub by hub or site by site. The rounds are at most P / K, rounded up, plus 15 with the servers wanted, or plus 25 for everyone.
-  - A wheel of 1,001 nodes takes at most 65 rounds in either kind of plan, whatever steps its rim is numbered in.
-- That planning is quick enough for a million nodes, on several shapes, and that its time doesn't grow with the square of the size on drawn networks of racks that share hubs. No limit on time is proved, so some other shape may be slower. The times above were measured by hand.
-- That spines and hubs share the work for chosen nodes, on those hubs and a few other networks, some also renumbered at random. That wanted nodes which are all linked use no relay, and that the bound for chosen nodes allows for a hub, on one example each.
-- That the order of the wanted and barred nodes, and repeats, change nothing, on drawn graphs of up to 300 nodes. Those plans are also played out against the rules, and the bounds of smaller ones are compared with a search of every schedule.
-- That barring nodes keeps the other links in their order. That order breaks ties in `plan`, so the comparison with `plan` above relies on it.
-- That a canary's calls move as far ahead as is allowed, and that the others keep their order, against a plain version on drawn graphs of up to 300 nodes. On drawn trees of 10 nodes with one start, a search of every schedule finds none that's as short and serves the canary sooner.
-- That a program which uses the package can be released, on the three examples above and one that takes any input. A release proves the claims that it relies on again, which takes about half a minute the first time.
-- The wording of a `NoSuchNode`'s message.
+## What's only tested
+- **How short a plan is when the graph isn't a tree.** The tests show that familiar networks, such as rings and grids, get the fewest rounds, and that hubs and spines share the work. They try hubs and wheels under many numberings. That the lower bound allows for a busy hub on such graphs is only tested too.
+- **How early a canary is served.** The tests compare its calls with those of a plain version, and on small trees with a search of every schedule.
+- **How ties are broken.** That covers which shortest paths measure urgency, and that repeats in the input, or the order of the wanted and barred nodes, change nothing. It also covers that barring nodes keeps the other links in their order, which the comparison with `plan` above relies on.
+- **How long planning takes.** The tests plan for a million nodes in several shapes, but some other shape may be slower.
+- **That a program which uses the package can be released.** The tests release the three examples above, and a caller that takes any input.
+- **Which node a refusal names when several are unknown,** and the wording of its message.
